@@ -1,0 +1,62 @@
+// Exact geometry, in whole numbers. As on a screen, x grows to the east and y to the south.
+
+pub type Coordinate = Int where 0 <= it <= 255
+
+pub data Point { x: Coordinate, y: Coordinate }
+
+// One side of a straight wall: the one that she walks from `from` to `to`, with the wall on her
+// right. Where it doesn't matter which, either side stands for the whole wall.
+pub data Side { from: Point, to: Point }
+
+// Bearings are this fine so that no two directions between points round to the same one.
+const quarter_turn = 1_000_000
+pub const full_turn = 4 * quarter_turn
+
+pub fn point(x: Coordinate, y: Coordinate) -> Point { Point { x, y } }
+
+pub fn side(x1: Coordinate, y1: Coordinate, x2: Coordinate, y2: Coordinate) -> Side {
+  Side { from: point(x1, y1), to: point(x2, y2) }
+}
+
+pub fn Side.dx(self) -> Int { @to.x - @from.x }
+pub fn Side.dy(self) -> Int { @to.y - @from.y }
+pub fn Side.length_squared(self) -> Int { @dx() * @dx() + @dy() * @dy() }
+
+// The other side of the same wall.
+pub fn Side.flipped(self) -> Side { Side { from: @to, to: @from } }
+
+pub fn Side.is_same_wall(self, other: Side) -> Bool { self == other or self == other.flipped() }
+pub fn Side.ends_at(self, corner: Point) -> Bool { @from == corner or @to == corner }
+
+// A number that grows as the direction swings clockwise from east. It isn't proportional to the
+// angle, but it puts directions in the same order, with no trigonometry.
+pub fn Side.bearing(self) -> Int {
+  claim 0 <= result < full_turn
+
+  (dx, dy) = (@dx(), @dy())
+  if dx > 0 and dy >= 0 { return within_quarter(dx, dy) }
+  if dy > 0 { return quarter_turn + within_quarter(dy, -dx) }
+  if dx < 0 { return 2 * quarter_turn + within_quarter(-dx, -dy) }
+  if dy < 0 { return 3 * quarter_turn + within_quarter(-dy, dx) }
+  0
+}
+
+fn within_quarter(ahead: Int, across: Int) -> Int {
+  require 0 < ahead <= 255 and 0 <= across <= 255
+  claim 0 <= result < quarter_turn
+
+  quarter_turn * across / (ahead + across)
+}
+
+// Positive if `spot` is to the right of the side's line, negative to its left, and 0 on it.
+pub fn Side.lean(self, spot: Point) -> Int {
+  @dx() * (spot.y - @from.y) - @dy() * (spot.x - @from.x)
+}
+
+fn Side.straddles(self, line: Side) -> Bool {
+  (start, end) = (line.lean(@from), line.lean(@to))
+  start < 0 < end or end < 0 < start
+}
+
+// Whether two walls pass through each other. Walls that only touch don't cross.
+pub fn Side.crosses(self, other: Side) -> Bool { @straddles(other) and other.straddles(self) }
