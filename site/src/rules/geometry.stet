@@ -48,6 +48,36 @@ fn within_quarter(ahead: Int, across: Int) -> Int {
   quarter_turn * across / (ahead + across)
 }
 
+// Of two directions in the same half of the compass, the one with the greater bearing really is the
+// one that's to the right of the other. The half that starts at east comes first.
+pub proof fn bearings_run_clockwise(a: Side, b: Side) {
+  require a.from != a.to and b.from != b.to
+  claim if heads_south(a) == heads_south(b) {
+    (a.bearing() < b.bearing()) == (a.dx() * b.dy() > a.dy() * b.dx())
+  } else {
+    (a.bearing() < b.bearing()) == heads_south(a)
+  }
+
+  (x1, y1, x2, y2) = (a.dx().abs(), a.dy().abs(), b.dx().abs(), b.dy().abs())
+  if x1 > 0 and x2 > 0 { rounding_keeps_order(x1, y1, x2, y2) }
+  if y1 > 0 and y2 > 0 { rounding_keeps_order(y1, x1, y2, x2) }
+}
+
+proof fn rounding_keeps_order(ahead1: Int, across1: Int, ahead2: Int, across2: Int) {
+  require 0 < ahead1 <= 255 and 0 <= across1 <= 255 and 0 < ahead2 <= 255 and 0 <= across2 <= 255
+  claim (within_quarter(ahead1, across1) < within_quarter(ahead2, across2))
+    == (ahead1 * across2 > across1 * ahead2)
+
+  (first, second) = (within_quarter(ahead1, across1), within_quarter(ahead2, across2))
+  (sum1, sum2) = (ahead1 + across1, ahead2 + across2)
+  both = sum1 * sum2
+  prove 0 < both < quarter_turn
+  prove first * both <= quarter_turn * across1 * sum2 < (first + 1) * both
+  prove second * both <= quarter_turn * across2 * sum1 < (second + 1) * both
+}
+
+spec fn heads_south(line: Side) -> Bool { line.dy() > 0 or (line.dy() == 0 and line.dx() > 0) }
+
 // Positive if `spot` is to the right of the side's line, negative to its left, and 0 on it.
 pub fn Side.lean(self, spot: Point) -> Int {
   @dx() * (spot.y - @from.y) - @dy() * (spot.x - @from.x)

@@ -1,0 +1,104 @@
+// How she follows walls. This file knows nothing of crumbs, and a twig is a wall like any other.
+import ./geometry { Side, full_turn }
+
+pub type Walls { pub readonly sides: List<Side> }
+  // Every wall has two sides.
+  claim every side in @sides { @sides.has(side.flipped()) }
+  // No two walls leave a junction in the same direction, so she never has to break a tie.
+  claim every a in @sides {
+    every b in @sides { a == b or not overlap(a, b) }
+  }
+
+fn overlap(a: Side, b: Side) -> Bool { a.from == b.from and a.bearing() == b.bearing() }
+
+pub fn Walls.new() -> Walls { Walls { sides: [] } }
+
+// Returns false, and adds nothing, if the wall has no length or sets off along another.
+pub fn Walls.add(edit self, wall: Side) -> Bool {
+  claim if result { @sides == old @sides + [wall, wall.flipped()] } else { @sides == old @sides }
+
+  if wall.from == wall.to { return false }
+  if @sides.any(side => overlap(side, wall) or overlap(side, wall.flipped())) { return false }
+  @sides.push(wall)
+  @sides.push(wall.flipped())
+  true
+}
+
+// How far her feeler sweeps clockwise round a junction, from the wall that she came along to
+// another. Going back along the far side of the same wall takes a full turn.
+fn sweep(arriving: Side, leaving: Side) -> Int {
+  turn = leaving.bearing() - arriving.flipped().bearing()
+  if turn > 0 { turn } else { turn + full_turn }
+}
+
+// The side that she takes at the end of `arriving`, which is the next in turning order.
+pub fn Walls.next(self, arriving: Side) -> Side {
+  require @sides.has(arriving)
+  claim @sides.has(result) and result.from == arriving.to
+  claim every other in @sides {
+    if other.from == arriving.to and other != result {
+      sweep(arriving, result) < sweep(arriving, other)
+    }
+  }
+
+  var first = arriving.flipped()
+  for side in @sides {
+    if side.from == arriving.to and sweep(arriving, side) < sweep(arriving, first) { first = side }
+  }
+
+  first
+}
+
+// Two sides never lead to the same one. This is why she can't be caught in a loop away from home.
+proof fn routes_never_converge(walls: Walls, a: Side, b: Side) {
+  require walls.sides.has(a) and walls.sides.has(b)
+  claim if walls.next(a) == walls.next(b) { a == b }
+}
+
+// The sides that she walks, in order, from `start` until she's back there.
+pub fn Walls.circuit(self, start: Side) -> List<Side> {
+  require @sides.has(start)
+  claim terminates
+  claim never panics
+  claim result.size > 0 and result[0] == start
+  claim every side in result { @sides.has(side) }
+  claim every i in 1..result.size { result[i] == @next(result[i - 1]) }
+  claim @next(result[result.size - 1]) == start
+
+  // She never lets go, and never walks a side twice.
+  claim every i in 1..result.size { result[i].from == result[i - 1].to }
+  claim result.all_distinct(side => side)
+
+  var walked: List<Side> = [start]
+  loop {
+    invariant walked.size > 0 and walked[0] == start
+    invariant every side in walked { @sides.has(side) }
+    invariant every i in 1..walked.size { walked[i] == @next(walked[i - 1]) }
+    invariant walked.all_distinct(side => side)
+    invariant walked.size <= @sides.size
+    decreases @sides.size - walked.size
+
+    last = walked[walked.size - 1]
+    ahead = @next(last)
+    if ahead == start { return walked }
+    prove every i in 1..walked.size { walked[i] != ahead } by {
+      routes_never_converge(self, walked[i - 1], last)
+    }
+
+    walked.push(ahead)
+    proof pigeonhole(walked, side => side, @sides)
+  }
+}
+
+// Every circuit that these walls make, whether or not she can reach it.
+pub fn Walls.circuits(self) -> List<List<Side>> {
+  var found = List<List<Side>>(), seen = Set<Side>()
+  for start in @sides {
+    if seen.has(start) { continue }
+    circuit = @circuit(start)
+    for side in circuit { seen.add(side) }
+    found.push(circuit)
+  }
+
+  found
+}
