@@ -87,7 +87,7 @@ pub fn Cellar.is_open_floor(self, spot: Vector) -> Bool {
 }
 
 // A ray from inside a shape crosses its outline an odd number of times.
-fn encloses(corners: [Point], spot: Vector) -> Bool {
+pub fn encloses(corners: [Point], spot: Vector) -> Bool {
   outline(corners).count(wall => is_due_east(wall, spot)) % 2 == 1
 }
 

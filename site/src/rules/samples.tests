@@ -6,8 +6,9 @@
 //   |   |   |    |   |   |
 //   |   +---+    +---+   |  40
 //   +------+-home-+------+  60
+import ./board { Board }
 import ./cellar { Cellar, crate, points }
-import ./geometry { side }
+import ./geometry { Side, side }
 
 pub const west_crumb = side(25, 20, 45, 20)
 pub const east_crumb = side(75, 20, 95, 20)
@@ -24,4 +25,10 @@ pub fn two_crates() -> Cellar {
     crumbs: [west_crumb, east_crumb],
     answer: [west_twig, east_twig],
   }
+}
+
+pub fn board_with(take room: Cellar, twigs: [Side]) -> Board {
+  var laid = Board(room)
+  for twig in twigs { expect laid.lay(twig) is none }
+  laid
 }

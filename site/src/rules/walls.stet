@@ -13,15 +13,26 @@ fn overlap(a: Side, b: Side) -> Bool { a.from == b.from and a.bearing() == b.bea
 
 pub fn Walls.new() -> Walls { Walls { sides: [] } }
 
-// Returns false, and adds nothing, if the wall has no length or sets off along another.
-pub fn Walls.add(edit self, wall: Side) -> Bool {
-  claim if result { @sides == old @sides + [wall, wall.flipped()] } else { @sides == old @sides }
+// A new wall needs some length, and mustn't set off along another.
+pub fn Walls.can_add(self, wall: Side) -> Bool {
+  wall.from != wall.to
+    and not @sides.any(side => overlap(side, wall) or overlap(side, wall.flipped()))
+}
 
-  if wall.from == wall.to { return false }
-  if @sides.any(side => overlap(side, wall) or overlap(side, wall.flipped())) { return false }
+pub fn Walls.add(edit self, wall: Side) {
+  proved require @can_add(wall)
+  claim @sides == old @sides + [wall, wall.flipped()]
+
   @sides.push(wall)
   @sides.push(wall.flipped())
-  true
+}
+
+pub fn Walls.remove(edit self, wall: Side) {
+  claim every side: Side {
+    @sides.has(side) == (old @sides.has(side) and not side.is_same_wall(wall))
+  }
+
+  @sides.retain(side => not side.is_same_wall(wall))
 }
 
 // How far her feeler sweeps clockwise round a junction, from the wall that she came along to

@@ -2,7 +2,7 @@ import ./geometry { side }
 
 fn walls_of(lines: [Side]) -> Walls {
   var walls = Walls()
-  for line in lines { expect walls.add(line) }
+  for line in lines { walls.add(line) }
   walls
 }
 
@@ -28,9 +28,9 @@ test "a closed shape has one circuit inside it and another outside" {
 }
 
 test "a wall is refused if it has no length, or sets off along another" {
-  var walls = walls_of([eastward])
-  expect not walls.add(side(3, 3, 3, 3))
-  expect not walls.add(eastward.flipped())
-  expect not walls.add(side(20, 10, 0, 10))
-  expect walls.sides.size == 2
+  walls = walls_of([eastward])
+  expect not walls.can_add(side(3, 3, 3, 3))
+  expect not walls.can_add(eastward.flipped())
+  expect not walls.can_add(side(20, 10, 0, 10))
+  expect walls.can_add(side(10, 10, 20, 10))
 }

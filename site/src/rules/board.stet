@@ -1,0 +1,130 @@
+// A cellar with the player's twigs in it, and the rules for where a twig may go.
+import ./cellar { Cellar }
+import ./geometry { Point, Side }
+import ./vector { Vector, beside, feeler_length, middle }
+import ./walls { Walls }
+
+// The longest gap that a twig can span.
+pub const reach = 30
+
+pub type Refusal =
+  | none_left
+  | not_on_pegs
+  | too_long
+  | along_wall
+  | crosses_wall
+  | off_floor
+  | too_tight
+
+// What a new twig does to the circuits at its two ends.
+pub type Effect = merges | splits
+
+pub type Board {
+  pub readonly cellar: Cellar,
+  pub readonly twigs: List<Side>,
+  // The cellar's own walls together with the twigs.
+  pub readonly walls: Walls,
+  fixed: List<Side>,
+}
+  claim @twigs.size <= @cellar.twig_count()
+  claim every twig in @twigs { twig.length_squared() <= reach * reach }
+  claim every twig in @twigs {
+    every wall in @walls.sides { not twig.crosses(wall) }
+  }
+  // She follows the cellar's own walls and the twigs, and nothing else.
+  claim every side: Side {
+    @walls.sides.has(side) == (@fixed.has(side) or @twigs.has(side) or @twigs.has(side.flipped()))
+  }
+  claim every twig in @twigs { not @fixed.has(twig) and not @fixed.has(twig.flipped()) }
+  claim @fixed.has(@cellar.home)
+
+pub fn Board.new(take cellar: Cellar) -> Board {
+  var walls = Walls()
+  for wall in cellar.walls() {
+    if not walls.can_add(wall) { panic("a cellar's walls can't overlap") }
+    walls.add(wall)
+  }
+
+  if not walls.sides.has(cellar.home) { panic("her home has to be on a wall") }
+  Board { cellar, twigs: [], fixed: walls.sides, walls }
+}
+
+// Why this twig can't be laid, or none if it can.
+pub fn Board.refusal(self, twig: Side) -> Refusal? {
+  if @twigs_left() == 0 { return :none_left }
+  if not @has_peg(twig.from) or not @has_peg(twig.to) { return :not_on_pegs }
+  if twig.length_squared() > reach * reach { return :too_long }
+  if not @walls.can_add(twig) { return :along_wall }
+  if @walls.sides.any(wall => twig.crosses(wall)) { return :crosses_wall }
+  if not @cellar.is_open_floor(middle(twig)) { return :off_floor }
+  if @walls.sides.any(
+    wall => crowds(twig, wall) or crowds(wall, twig) or crowds(wall, twig.flipped())
+  ) {
+    return :too_tight
+  }
+
+  none
+}
+
+fn Board.has_peg(self, peg: Point) -> Bool { @fixed.any(side => side.from == peg) }
+
+// Whether a wall leaves her no room to round the first corner of a side, or to reach its middle.
+fn crowds(wall: Side, side: Side) -> Bool {
+  if beside(side).distance_to_wall(wall) < feeler_length { return true }
+  not wall.ends_at(side.from) and Vector.of(side.from).distance_to_wall(wall) < 2.0 * feeler_length
+}
+
+// Lays the twig, or returns why it can't be laid.
+pub fn Board.lay(edit self, twig: Side) -> Refusal? {
+  claim if result is none { @twigs == old @twigs + [twig] } else { identical(self, old self) }
+
+  if @refusal(twig) is some(refusal) { return refusal }
+  @walls.add(twig)
+  @twigs.push(twig)
+  none
+}
+
+// Only twigs can be picked up, so this does nothing to one of the cellar's own walls.
+pub fn Board.pick_up(edit self, twig: Side) {
+  claim every other: Side {
+    @twigs.has(other) == (old @twigs.has(other) and not other.is_same_wall(twig))
+  }
+
+  if not @has_twig(twig) { return }
+  @walls.remove(twig)
+  @twigs.retain(other => not other.is_same_wall(twig))
+}
+
+pub fn Board.has_twig(self, twig: Side) -> Bool { @twigs.has(twig) or @twigs.has(twig.flipped()) }
+pub fn Board.twigs_left(self) -> Int { @cellar.twig_count() - @twigs.size }
+
+// The pegs that a twig could be laid to from this one.
+pub fn Board.targets(self, from: Point) -> List<Point> {
+  @cellar.pegs().filter(to => @refusal(Side { from, to }) is none)
+}
+
+// The circuit that passes her home.
+pub fn Board.route(self) -> List<Side> { @walls.circuit(@cellar.home) }
+
+// A twig that merged two circuits is walked on both sides in one trip. One that split a circuit has
+// a side in each half.
+pub fn Board.effect_of(self, twig: Side) -> Effect {
+  require @has_twig(twig)
+
+  if @walls.circuit(twig).has(twig.flipped()) { :merges } else { :splits }
+}
+
+// The outlines of the parts of the room that twigs have fenced off from her.
+pub fn Board.shut_away(self) -> List<List<Side>> {
+  home = beside(@cellar.home)
+  @walls.circuits().filter(circuit => {
+    circuit.any(side => @has_twig(side))
+      and faces_inward(circuit)
+      and not cellar.encloses(circuit.map(side => side.from), home)
+  })
+}
+
+// She goes counterclockwise round the inside of a space, which makes its signed area negative.
+fn faces_inward(circuit: [Side]) -> Bool {
+  circuit.sum(side => side.from.x * side.to.y - side.to.x * side.from.y) < 0
+}

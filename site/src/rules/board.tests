@@ -1,0 +1,76 @@
+import ./cellar { jar, slat }
+import ./geometry { side }
+import ./samples { board_with, east_crumb, east_twig, two_crates, west_crumb, west_twig }
+
+test "a twig takes her out to an island, round it and back" {
+  joined = board_with(two_crates(), [east_twig])
+  expect joined.effect_of(east_twig) == :merges
+  expect joined.route()[..8] == [
+    side(40, 60, 80, 60), side(80, 60, 75, 40), side(75, 40, 75, 20), side(75, 20, 95, 20),
+    side(95, 20, 95, 40), side(95, 40, 75, 40), side(75, 40, 80, 60), side(80, 60, 120, 60),
+  ]
+  expect joined.shut_away().is_empty()
+}
+
+test "a second twig to the same island shuts part of the room away" {
+  second = side(40, 0, 45, 20)
+  split = board_with(two_crates(), [west_twig, second])
+  expect split.effect_of(second) == :splits
+  expect not split.route().has(west_crumb)
+  expect split.shut_away().map(part => part.has(west_crumb)) == [true]
+}
+
+test "the part of the room round her own island isn't shut away" {
+  on_island = Cellar { ..two_crates(), home: east_crumb }
+  split = board_with(on_island, [west_twig, side(40, 0, 45, 20)])
+  expect split.shut_away().map(part => part.has(west_crumb)) == [true]
+}
+
+test "each bad twig is refused for its own reason" {
+  empty = Board(two_crates())
+  expect empty.refusal(side(40, 60, 50, 50)) == :not_on_pegs
+  expect empty.refusal(side(0, 60, 25, 40)) == :too_long
+  expect empty.refusal(side(45, 20, 75, 20)) is none
+  expect empty.refusal(west_crumb.flipped()) == :along_wall
+  expect empty.refusal(side(25, 20, 45, 40)) == :off_floor
+  expect board_with(two_crates(), [west_twig]).refusal(west_twig.flipped()) == :along_wall
+  expect board_with(two_crates(), [west_twig, east_twig]).refusal(side(45, 20, 75, 20))
+    == :none_left
+}
+
+test "a twig can't cross a slat, touch its end, or leave too small a gap beside it" {
+  for (tip, refusal) in [(19, Refusal.crosses_wall), (20, :too_tight), (25, :too_tight)] {
+    var room = two_crates()
+    room.things.push(slat([(55, tip), (55, 45)]))
+    expect Board(room).refusal(side(45, 20, 75, 20)) == refusal
+  }
+}
+
+test "picking a twig up restores her route, and a wall can't be picked up" {
+  var played = board_with(two_crates(), [west_twig])
+  played.pick_up(west_twig.flipped())
+  played.pick_up(west_crumb)
+  expect played == Board(two_crates())
+}
+
+test "every twig merges two circuits or splits one" (choices: [(u8, u8); 12]) {
+  var room = Cellar { ..two_crates(), answer: List.filled(12, west_twig) }
+  room.things = [
+    jar(24, 22),
+    jar(54, 38, tilt: 30),
+    slat([(70, 14), (80, 30), (76, 46)]),
+    jar(100, 36),
+  ]
+  pegs = room.pegs()
+  var played = Board(room)
+  for (start, end) in choices {
+    from = pegs[Int(start) % pegs.size]
+    targets = played.targets(from)
+    if targets.is_empty() { continue }
+    twig = Side { from, to: targets[Int(end) % targets.size] }
+    before = played.walls.circuits().size
+    expect played.lay(twig) is none
+    change = if played.effect_of(twig) == :merges { -1 } else { 1 }
+    expect played.walls.circuits().size == before + change
+  }
+}
