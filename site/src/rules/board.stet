@@ -5,7 +5,7 @@ import ./vector { Vector, beside, feeler_length, middle }
 import ./walls { Walls }
 
 // The longest gap that a twig can span.
-pub const reach = 30
+pub const reach = 34
 
 pub type Refusal =
   | none_left

@@ -29,7 +29,7 @@ test "the part of the room round her own island isn't shut away" {
 test "each bad twig is refused for its own reason" {
   empty = Board(two_crates())
   expect empty.refusal(side(40, 60, 50, 50)) == :not_on_pegs
-  expect empty.refusal(side(0, 60, 25, 40)) == :too_long
+  expect empty.refusal(side(40, 60, 75, 40)) == :too_long
   expect empty.refusal(side(45, 20, 75, 20)) is none
   expect empty.refusal(west_crumb.flipped()) == :along_wall
   expect empty.refusal(side(25, 20, 45, 40)) == :off_floor
@@ -44,6 +44,12 @@ test "a twig can't cross a slat, touch its end, or leave too small a gap beside 
     room.things.push(slat([(55, tip), (55, 45)]))
     expect Board(room).refusal(side(45, 20, 75, 20)) == refusal
   }
+}
+
+test "a twig spans a gap of exactly 34, and no more" {
+  near = Board(Cellar { ..two_crates(), things: [slat([(56, 30), (63, 30)])] })
+  expect near.refusal(side(40, 60, 56, 30)) is none
+  expect near.refusal(side(80, 60, 63, 30)) == :too_long
 }
 
 test "picking a twig up restores her route, and a wall can't be picked up" {
