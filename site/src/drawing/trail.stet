@@ -12,6 +12,7 @@ pub data Step { spot: Vector, distance: F64 }
 pub data Pose { spot: Vector, degrees: F64 }
 
 pub type Trail {
+  sides: List<Side>,
   pub readonly steps: List<Step>,
   // How far she has walked when she gets to the middle of each side.
   arrivals: Map<Side, F64>,
@@ -21,7 +22,12 @@ pub type Trail {
 pub fn Trail.new(sides: [Side]) -> Trail {
   require not sides.is_empty()
 
-  var trail = Trail { steps: [Step { spot: beside(sides[0]), distance: 0.0 }], arrivals: Map() }
+  var trail = Trail {
+    sides,
+    steps: [Step { spot: beside(sides[0]), distance: 0.0 }],
+    arrivals: Map(),
+  }
+
   for i in 1..sides.size {
     for spot in corner(sides[i - 1], sides[i]) { trail.walk_to(spot) }
     trail.walk_to(beside(sides[i]))
@@ -74,6 +80,13 @@ pub fn Trail.spot_at(self, distance: F64) -> Vector {
 pub fn Trail.pose_at(self, distance: F64) -> Pose {
   body = @spot_at(distance + feeler_length).minus(@spot_at(distance - feeler_length))
   Pose { spot: @spot_at(distance), degrees: body.angle().to_degrees() }
+}
+
+// Where her feeler meets the wall.
+pub fn Trail.touch_at(self, distance: F64) -> Vector {
+  spot = @spot_at(distance)
+  nearest = @sides.min_by(side => spot.distance_to_wall(side)) else panic("a trail has a side")
+  spot.nearest_on(nearest)
 }
 
 // Poses at even intervals along the trail, which are no closer together than `gap`.

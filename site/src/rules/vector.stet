@@ -21,10 +21,12 @@ pub fn Vector.toward(self, other: Vector, fraction: F64) -> Vector {
   @plus(other.minus(self).times(fraction))
 }
 
-pub fn Vector.distance_to_wall(self, wall: Side) -> F64 {
+pub fn Vector.distance_to_wall(self, wall: Side) -> F64 { @distance(@nearest_on(wall)) }
+
+pub fn Vector.nearest_on(self, wall: Side) -> Vector {
   (start, end) = (Vector.of(wall.from), Vector.of(wall.to))
   fraction = @minus(start).dot(end.minus(start)) / F64(wall.length_squared())
-  @distance(start.toward(end, fraction.clamp(0.0, 1.0)))
+  start.toward(end, fraction.clamp(0.0, 1.0))
 }
 
 // The way that she faces as she walks a side, as a vector of length 1.
