@@ -1,0 +1,95 @@
+// Turns presses and releases into moves. A twig is laid by dragging from one peg to another, or by
+// tapping each in turn, and it's picked up by tapping it.
+import ../rules/board { Board }
+import ../rules/geometry { Point, Side }
+import ../rules/vector { Vector, middle }
+
+const peg_range = 7.0
+const twig_range = 4.0
+const shortest_drag = 4.0
+
+pub type Move = lay(Side) | pick_up(Side)
+
+data Press { pointer: Int, origin: Vector, is_drag: Bool = false }
+
+pub type Hand {
+  // The peg that a new twig starts from.
+  pub readonly held: Point? = none,
+  pub readonly spot: Vector? = none,
+  pressed: Press? = none,
+}
+
+pub fn Hand.new() -> Hand { Hand {} }
+
+// A second finger calls the gesture off.
+pub fn Hand.press(edit self, pointer: Int, spot: Vector) {
+  if @pressed is some(press) and press.pointer != pointer {
+    self = Hand()
+    return
+  }
+
+  @pressed = Press { pointer, origin: spot }
+  @spot = spot
+}
+
+pub fn Hand.move_to(edit self, spot: Vector, played: Board) {
+  @spot = spot
+  if edit @pressed is some(press) and spot.distance(press.origin) > shortest_drag {
+    press.is_drag = true
+    if peg_near(press.origin, played) is some(peg) { @held = peg }
+  }
+}
+
+pub fn Hand.leave(edit self) { @spot = none }
+
+pub fn Hand.release(edit self, pointer: Int, spot: Vector, played: Board) -> Move? {
+  press = try @pressed
+  if press.pointer != pointer { return none }
+  @pressed = none
+  @spot = spot
+  if not press.is_drag and @twig_under(played) is some(twig) { return :pick_up(twig) }
+  peg = peg_near(spot, played) else {
+    @held = none
+    return none
+  }
+
+  // A drag that ends where it began was a clumsy tap, so the peg stays held.
+  if press.is_drag and (@held is none or @held == peg) { return none }
+  @choose(peg)
+}
+
+// Takes hold of a peg, lets go of it again, or lays a twig to it from the one that's held.
+pub fn Hand.choose(edit self, peg: Point) -> Move? {
+  from = @held.take() else {
+    @held = peg
+    return none
+  }
+
+  if from == peg { none } else { :lay(Side { from, to: peg }) }
+}
+
+// The twig that would be tried if the gesture ended here.
+pub fn Hand.aim(self, played: Board) -> Side? {
+  (from, to) = (try @held, try @peg_under(played))
+  if from == to { none } else { Side { from, to } }
+}
+
+pub fn Hand.peg_under(self, played: Board) -> Point? {
+  if @twig_under(played) is none { peg_near(try @spot, played) } else { none }
+}
+
+// A short twig is within range of its pegs all the way along, so its middle takes priority.
+pub fn Hand.twig_under(self, played: Board) -> Side? {
+  if @held is not none { return none }
+  spot = try @spot
+  twig = try played.twigs.min_by(twig => spot.distance_to_wall(twig))
+  if spot.distance_to_wall(twig) > twig_range { return none }
+  peg = peg_near(spot, played) else return twig
+  if spot.distance(middle(twig)) < spot.distance(Vector.of(peg)) { twig } else { none }
+}
+
+fn peg_near(spot: Vector, played: Board) -> Point? {
+  pegs = played.cellar.pegs()
+  peg = try pegs.min_by(peg => spot.distance(Vector.of(peg)))
+  if spot.distance(Vector.of(peg)) <= peg_range { peg } else { none }
+}

@@ -1,0 +1,52 @@
+import ../rules/geometry { point }
+import ../rules/samples { board_with, east_twig, two_crates, west_twig }
+
+fn sample() -> Board { board_with(two_crates(), [east_twig]) }
+fn at(x: F64, y: F64) -> Vector { Vector { x, y } }
+
+fn drag(edit player: Hand, from: Vector, to: Vector) -> Move? {
+  player.press(1, from)
+  player.move_to(to, sample())
+  player.release(1, to, sample())
+}
+
+fn tap(edit player: Hand, spot: Vector) -> Move? { drag(edit player, spot, spot) }
+
+test "a drag or two taps lay a twig between the nearest pegs" {
+  var player = Hand()
+  expect drag(edit player, at(42, 58), at(47, 43)) == :lay(west_twig)
+  expect tap(edit player, at(42, 58)) is none
+  expect tap(edit player, at(47, 43)) == :lay(west_twig)
+  expect player.held is none
+}
+
+test "a peg is let go by tapping it again, tapping the floor or dropping on the floor" {
+  var player = Hand()
+  for spot in [at(40, 60), at(60, 10)] {
+    expect tap(edit player, at(40, 60)) is none and player.held == point(40, 60)
+    expect tap(edit player, spot) is none and player.held is none
+  }
+
+  expect drag(edit player, at(40, 60), at(60, 10)) is none and player.held is none
+}
+
+test "a drag starts from its own peg, even if another was held" {
+  var player = Hand()
+  _ = tap(edit player, at(0, 0))
+  expect drag(edit player, at(40, 60), at(45, 40)) == :lay(west_twig)
+}
+
+test "tapping a twig picks it up, but tapping its end holds that peg" {
+  var player = Hand()
+  expect tap(edit player, at(79, 50)) == :pick_up(east_twig)
+  expect tap(edit player, at(76, 42)) is none and player.held == point(75, 40)
+}
+
+test "a second finger calls a drag off" {
+  var player = Hand()
+  player.press(1, at(40, 60))
+  player.move_to(at(45, 40), sample())
+  player.press(2, at(25, 40))
+  expect player.release(1, at(45, 40), sample()) is none
+  expect player.release(2, at(25, 40), sample()) is none and player.held is none
+}
