@@ -1,4 +1,6 @@
 import test_tabs { css, open_tab }
+import ./playing { choose, detail, headline, lay, point_to }
+import ./rules/geometry { point, side }
 
 with test_tabs
 
@@ -7,4 +9,59 @@ test "she starts at her door, with her right feeler on the wall and the jar in t
   expect tab.attribute(css(".cricket"), "transform") == "translate(80.00,97.00) rotate(0.0)"
   expect tab.attribute(css(".touch"), "transform") == "translate(88.00,100.00)"
   expect tab.count(css(".thing.lit")) == 3 and tab.count(css(".jar:not(.lit)")) == 1
+}
+
+test "a twig brings the jar's crumb onto her route, and there's no second twig" {
+  tab = open_tab("/")
+  expect headline(tab) == "Her route passes 3 of 4 crumbs."
+  expect tab.count(css(".crumb.stranded")) == 1 and tab.is_visible("1 twig left")
+
+  lay(tab, [side(115, 100, 114, 72)])
+  expect headline(tab) == "Her route passes all 4 crumbs."
+  expect detail(tab) == "That twig joins two circuits into one."
+  expect tab.count(css(".crumb.stranded")) == 0 and tab.is_visible("0 twigs left")
+
+  lay(tab, [side(92, 100, 102, 72)])
+  expect detail(tab) == "You have no twigs left. Tap one to pick it up."
+  tab.press_in("Pick up the twig from 115, 100 to 114, 72", "enter")
+  expect headline(tab) == "Her route passes 3 of 4 crumbs." and tab.count(css(".twig")) == 0
+}
+
+test "holding a peg marks the pegs in reach, until Escape" {
+  tab = open_tab("/")
+  choose(tab, point(92, 100))
+  expect tab.attribute(css(".peg.target"), "aria-label") == "Peg at 102, 72"
+  tab.press("escape")
+  expect tab.count(css(".peg.target")) == 0
+}
+
+test "a drag previews the route and then lays the twig, and a click picks it up" {
+  tab = open_tab("/")
+  point_to(tab, 116, 99)
+  tab.pointer_down()
+  point_to(tab, 118, 22)
+  expect tab.count(css(".draft.refused")) == 1
+  point_to(tab, 113, 74)
+  expect tab.count(css(".jar.lit")) == 1 and tab.count(css(".twig")) == 0
+  tab.pointer_up()
+  expect tab.count("Pick up the twig from 115, 100 to 114, 72") == 1
+
+  // This is a feeler's length above the middle of the jar's top side.
+  expect (tab.attribute(css(".route"), "points") else "").contains(" 108.00,49.00 ")
+
+  point_to(tab, 116, 86)
+  tab.pointer_down()
+  tab.pointer_up()
+  expect tab.count(css(".twig")) == 0
+}
+
+test "Escape in the middle of a drag lays nothing" {
+  tab = open_tab("/")
+  point_to(tab, 115, 100)
+  tab.pointer_down()
+  point_to(tab, 114, 80)
+  tab.press("escape")
+  point_to(tab, 114, 72)
+  tab.pointer_up()
+  expect tab.count(css(".twig, .draft")) == 0
 }

@@ -1,4 +1,6 @@
 .stage {
+  grid-area: stage;
+  align-self: center;
   position: relative;
   aspect-ratio: 176 / 116;
   overflow: hidden;
@@ -6,6 +8,8 @@
   border-radius: 14px;
   background: #0d0e13;
   user-select: none;
+  touch-action: pinch-zoom;
+  outline: none;
 }
 
 .stage > svg { position: absolute; inset: 0; width: 100%; height: 100%; will-change: transform; }
@@ -18,3 +22,8 @@
   box-shadow: inset 0 0 1.6vmin 0.4vmin var(--background);
   pointer-events: none;
 }
+
+.overlay { pointer-events: none; }
+
+.crumb { transition: filter 0.4s, opacity 0.3s; }
+.crumb.stranded { filter: saturate(0.2) brightness(0.66); }

@@ -1,36 +1,67 @@
 // The whole picture of a cellar. It's in layers, so that what moves doesn't repaint what doesn't.
 import ../drawing/svg
 import ../drawing/trail { Trail }
-import ../rules/board { Board }
-import ../rules/vector { beside }
+import ../play/game
+import ../rules/vector { Vector, beside }
 import ./creatures { Cricket, Crumb, Web }
+import ./route { Route, ShutAway }
 import ./scenery { Floor, Grime, Home, Masonry }
 import ./things { Standing }
+import ./twigs { Draft, Pegs, Twigs }
 
-pub view Stage(played: Board) {
-  room = played.cellar
-  route = played.route()
+live room = game.played.cellar
+live sides = game.preview.route()
+live path = Trail.round(@sides)
 
-  <div class="stage">
+fn spot_of(event: PointerEvent) -> Vector {
+  (across, down) = (event.x / event.width, event.y / event.height)
+  Vector { x: across * svg.width - svg.margin, y: down * svg.height - svg.margin }
+}
+
+pub view Stage() {
+  <div
+    class="stage"
+    tabindex="-1"
+    on.pointerdown={
+      if event.button == 0 { game.press(event.id, spot_of(event)) } else { game.let_go() }
+    }
+    on.pointermove={game.point_at(spot_of(event))}
+    on.pointerup={game.release(event.id, spot_of(event))}
+    on.pointercancel={game.let_go()}
+    on.pointerleave={game.point_away()}
+  >
     <svg viewBox={svg.view_box} aria-hidden="true">
       <Floor/>
-      <Masonry room={room.room}/>
+      <Masonry room={@room.room}/>
       <Grime/>
     </svg>
-    <svg viewBox={svg.view_box} aria-hidden="true">
-      for thing in room.things key svg.polygon(thing.corners) {
-        <Standing thing={thing} is_lit={route.any(side => thing.corners.has(side.from))}/>
-      }
-      <Home side={room.home}/>
-      for i, web in room.webs key i { <Web side={web}/> }
+    <svg viewBox={svg.view_box} aria-hidden="true"><Furniture/></svg>
+    <svg viewBox={svg.view_box} role="group" aria-label="The cellar">
+      <Route path={@path}/>
+      <Draft/>
+      <Twigs/>
+      <Pegs/>
     </svg>
-    <svg viewBox={svg.view_box} aria-hidden="true">
-      for i, crumb in room.crumbs key i {
-        <g transform={svg.moved(beside(crumb))}>
-          <Crumb number={if room.is_ordered { i + 1 } else { none }}/>
-        </g>
-      }
-      <Cricket path={Trail.round(route)} distance={0.0} is_walking={false}/>
+    <svg class="overlay" viewBox={svg.view_box} aria-hidden="true">
+      <Crumbs/>
+      <Cricket path={@path} distance={0.0} is_walking={false}/>
     </svg>
   </div>
+}
+
+view Furniture() {
+  <ShutAway played={game.preview}/>
+  for thing in @room.things key svg.polygon(thing.corners) {
+    <Standing thing={thing} is_lit={@sides.any(side => thing.corners.has(side.from))}/>
+  }
+  <Home side={@room.home}/>
+  for i, web in @room.webs key i { <Web side={web}/> }
+}
+
+view Crumbs() {
+  for i, crumb in @room.crumbs key i {
+    <g class="crumb" class.stranded={not @sides.has(crumb)} transform={svg.moved(beside(crumb))}>
+      <Crumb number={if @room.is_ordered { i + 1 } else { none }}/>
+    </g>
+  }
 }

@@ -1,0 +1,33 @@
+.intro { grid-area: intro; display: grid; gap: 0.4rem; align-content: start; }
+h2 { font-size: 1.9rem; font-weight: 500; line-height: 1.1; color: #fbeed3; }
+.advice { color: #bdb3a4; line-height: 1.5; }
+
+.caption {
+  font-size: 0.72rem;
+  font-weight: 600;
+  letter-spacing: 0.09em;
+  text-transform: uppercase;
+  color: #a89c88;
+}
+
+.controls { grid-area: controls; display: grid; gap: 0.9rem; align-content: end; }
+
+.trays { display: grid; gap: 0.8rem; }
+.tray { display: flex; flex-wrap: wrap; gap: 0.25rem; align-content: start; }
+.tray .caption { width: 100%; }
+.tray svg { height: 2.1rem; }
+.spare { aspect-ratio: 9 / 14; transition: opacity 0.3s; }
+.spare.used { opacity: 0.18; }
+
+.report {
+  display: grid;
+  gap: 0.15rem;
+  align-content: center;
+  min-height: 6.4rem;
+  padding: 0.6rem 0.9rem;
+  border-radius: var(--radius);
+  background: #17151b;
+  line-height: 1.35;
+}
+.report strong { font-weight: 600; }
+.report span { font-size: 0.88rem; color: #bdb3a4; }

@@ -1,0 +1,64 @@
+// The cellar that's being played, and what the player is doing to it.
+import ../cellars/named
+import ../rules/board { Board }
+import ../rules/geometry { Point, Side }
+import ../rules/vector { Vector }
+import ./hand { Hand, Move }
+import ./words
+
+pub var played = Board(named.all[0])
+pub var player = Hand()
+
+// What the last move did, or why it was refused.
+pub var notice = ""
+
+pub live aim = @player.aim(@played)
+pub live held = @player.held
+pub live targets = if @held is some(peg) { @played.targets(peg) } else { List<Point>() }
+
+// While a twig is aimed, the picture shows the route that it would give her.
+pub live preview = with_twig(@played, @aim)
+
+fn with_twig(take trial: Board, twig: Side?) -> Board {
+  if twig is some(aimed) { _ = trial.lay(aimed) }
+  trial
+}
+
+pub fn press(pointer: Int, spot: Vector) { @player.press(pointer, spot) }
+pub fn point_at(spot: Vector) { @player.move_to(spot, @played) }
+pub fn point_away() { @player.leave() }
+pub fn let_go() { @player = Hand() }
+
+pub fn release(pointer: Int, spot: Vector) {
+  if @player.release(pointer, spot, @played) is some(move) { make(move) }
+}
+
+pub fn choose(peg: Point) {
+  if @player.choose(peg) is some(move) { make(move) }
+}
+
+pub fn make(move: Move) {
+  match move {
+    :lay(twig) => lay(twig)
+    :pick_up(twig) => pick_up(twig)
+  }
+}
+
+fn lay(twig: Side) {
+  if @played.lay(twig) is some(refusal) {
+    @notice = words.refused(refusal)
+    return
+  }
+
+  after_change(words.laid(@played.effect_of(twig)))
+}
+
+fn pick_up(twig: Side) {
+  @played.pick_up(twig)
+  after_change("You picked up a twig.")
+}
+
+fn after_change(news: Str) {
+  let_go()
+  @notice = news
+}

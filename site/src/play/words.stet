@@ -1,0 +1,26 @@
+// What the page says about a move.
+import ../rules/board { Board, Effect, Refusal }
+
+pub table refused(refusal: Refusal) -> Str {
+  :none_left    => "You have no twigs left. Tap one to pick it up."
+  :not_on_pegs  => "A twig has to run from one peg to another."
+  :too_long     => "That's too far for a twig."
+  :along_wall   => "There's a wall there already."
+  :crosses_wall => "A twig can't cross a wall or another twig."
+  :off_floor    => "A twig has to lie on the open floor."
+  :too_tight    => "That would leave a gap too narrow for her."
+}
+
+pub table laid(effect: Effect) -> Str {
+  :merges => "That twig joins two circuits into one."
+  :splits => "That twig splits a circuit, and shuts part of the room away."
+}
+
+pub fn forecast(played: Board) -> Text {
+  (route, room) = (played.route(), played.cellar)
+  passed = room.crumbs.count(crumb => route.has(crumb))
+  webs = room.webs.count(web => route.has(web))
+  share = if passed == room.crumbs.size { "all" } else { "{passed} of" }
+  danger = if webs == 0 { "" } else { ", and {webs.with_noun("web", "webs")}" }
+  "Her route passes {share} {room.crumbs.size} crumbs{danger}."
+}
