@@ -4,6 +4,7 @@
 
 :root {
   --font-heading: "Iowan Old Style", "Palatino Linotype", Palatino, Georgia, serif;
+  --font-size: 1rem;
   --radius: 10px;
   --background: #0b0a0e;
   --glow: #ffd27a;

@@ -1,5 +1,5 @@
-import test_tabs { css, open_tab }
-import ./playing { choose, detail, headline, lay, point_to }
+import test_tabs { css, open_tab, wait }
+import ./playing { choose, detail, headline, lay, point_to, walk_to_the_end }
 import ./rules/geometry { point, side }
 
 with test_tabs
@@ -64,4 +64,42 @@ test "Escape in the middle of a drag lays nothing" {
   point_to(tab, 114, 72)
   tab.pointer_up()
   expect tab.count(css(".twig, .draft")) == 0
+}
+
+test "her light follows her, and crumbs are eaten only as she comes to them" {
+  tab = open_tab("/")
+  tab.double_click("Let her walk")
+  wait(500ms)
+  expect (tab.attribute(css(".thread"), "points") else "").starts_with("80.00,97.00 92.00,97.00")
+  expect (tab.attribute(css(".cricket"), "transform") else "").ends_with(",97.00) rotate(0.0)")
+  expect tab.is_visible("0 of 4 crumbs eaten")
+
+  // The crumb on the north wall is about 360 along her route, and the next is at about 425.
+  wait(4400ms)
+  expect tab.is_visible("1 of 4 crumbs eaten") and tab.count(css(".crumb.eaten")) == 1
+
+  wait(6s)
+  expect headline(tab) == "Home, but still hungry."
+    and detail(tab) == "She left 1 crumb in the dark."
+  expect tab.is_visible("3 of 4 crumbs eaten") and tab.count(css(".stranded .missed")) == 1
+}
+
+test "with the jar joined she's fed, after 22 sides of wall, 6 of slat, 10 of things and 2 of twig" {
+  tab = open_tab("/")
+  lay(tab, [side(115, 100, 114, 72)])
+  walk_to_the_end(tab)
+  expect headline(tab) == "Home, with every crumb!"
+  expect detail(tab) == "She walked 40 sides, and never let go."
+}
+
+test "picking up a twig while she's walking calls her home" {
+  tab = open_tab("/")
+  lay(tab, [side(115, 100, 114, 72)])
+  tab.click("Let her walk")
+  wait(2s)
+  expect tab.is_visible("1 of 4 crumbs eaten")
+  tab.press_in(css(".twig"), "enter")
+  wait(20s)
+  expect headline(tab) == "Her route passes 3 of 4 crumbs."
+  expect tab.is_visible("0 of 4 crumbs eaten") and tab.count(css(".thread")) == 0
 }

@@ -19,3 +19,8 @@ pub fn point_to(tab: BrowserTab, x: F64, y: F64) {
 
 pub fn headline(tab: BrowserTab) -> Text { tab.texts(css(".report strong")).join("") }
 pub fn detail(tab: BrowserTab) -> Text { tab.texts(css(".report span")).join("") }
+
+pub fn walk_to_the_end(tab: BrowserTab) {
+  tab.click("Let her walk")
+  tab.click("Skip to the end")
+}

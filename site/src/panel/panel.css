@@ -1,5 +1,5 @@
 .intro { grid-area: intro; display: grid; gap: 0.4rem; align-content: start; }
-h2 { font-size: 1.9rem; font-weight: 500; line-height: 1.1; color: #fbeed3; }
+h2 { font: 500 2rem / 1.1 var(--font-heading); color: #fbeed3; }
 .advice { color: #bdb3a4; line-height: 1.5; }
 
 .caption {
@@ -18,6 +18,9 @@ h2 { font-size: 1.9rem; font-weight: 500; line-height: 1.1; color: #fbeed3; }
 .tray svg { height: 2.1rem; }
 .spare { aspect-ratio: 9 / 14; transition: opacity 0.3s; }
 .spare.used { opacity: 0.18; }
+.plate { aspect-ratio: 1; }
+.plate circle { fill: none; stroke: #6a6054; stroke-width: 0.25; stroke-dasharray: 0.68; }
+.misplaced { --bread: var(--alarm); }
 
 .report {
   display: grid;
@@ -31,3 +34,8 @@ h2 { font-size: 1.9rem; font-weight: 500; line-height: 1.1; color: #fbeed3; }
 }
 .report strong { font-weight: 600; }
 .report span { font-size: 0.88rem; color: #bdb3a4; }
+.won { background: #33260f; }
+.won strong { color: var(--glow); }
+.lost strong { color: var(--alarm); }
+
+.primary { min-height: 3rem; font-size: 1.05rem; font-weight: 600; }

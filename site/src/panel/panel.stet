@@ -1,6 +1,8 @@
 // The words and controls beside the cellar.
 import ../play/game
+import ../play/walk
 import ../play/words
+import ../scene/creatures { Crumb }
 import ../scene/twigs { Twig }
 
 pub view Intro() {
@@ -12,8 +14,9 @@ pub view Intro() {
 
 pub view Controls() {
   <section class="controls" aria-label="Controls">
-    <div class="trays"><TwigTray/></div>
+    <div class="trays"><TwigTray/><CrumbTray/></div>
     <Report/>
+    <MainButton/>
   </section>
 }
 
@@ -21,7 +24,7 @@ view TwigTray() {
   left = game.played.twigs_left()
 
   <div class="tray">
-    <p class="caption" id="twigs-left">"{left.with_noun("twig", "twigs")} left"</p>
+    <p class="caption">"{left.with_noun("twig", "twigs")} left"</p>
     for i in 0..game.played.cellar.twig_count() {
       <svg class="spare" class.used={i >= left} viewBox="-4.5 -7 9 14" aria-hidden="true">
         <g transform="rotate(-72)"><Twig length={12.0}/></g>
@@ -30,9 +33,68 @@ view TwigTray() {
   </div>
 }
 
-view Report() {
-  <div class="report" role="status">
-    <strong>{words.forecast(game.played)}</strong>
-    <span>{game.notice}</span>
+// The crumbs that she has collected so far, in the order that she came to them.
+view CrumbTray() {
+  room = game.played.cellar
+
+  <div class="tray eaten">
+    <p class="caption">"{walk.collected.size} of {room.crumbs.size} crumbs eaten"</p>
+    for i in 0..room.crumbs.size {
+      <svg class="plate" viewBox="-3.5 -3.5 7 7" aria-hidden="true">
+        if walk.collected.get(i) is some(crumb) {
+          <g class.misplaced={room.is_ordered and crumb != room.crumbs[i]}>
+            <Crumb number={room.number_of(crumb)}/>
+          </g>
+        } else {
+          <circle r="2.6"/>
+        }
+      </svg>
+    }
   </div>
+}
+
+view Report() {
+  <div
+    class="report"
+    class.won={walk.is_won}
+    class.lost={walk.finished is not none and not walk.is_won}
+    role="status"
+  >
+    if walk.finished is some(outcome) {
+      <strong>{words.verdict(outcome.ending)}</strong>
+      <span>{words.account(outcome, game.played.cellar)}</span>
+    } else if walk.is_walking {
+      <strong>"She's on her way…"</strong>
+    } else {
+      <strong>{words.forecast(game.played)}</strong>
+      <span>
+        if game.notice.is_empty() {
+          "Drag between two pegs, or tap each in turn."
+        } else {
+          {game.notice}
+        }
+      </span>
+    }
+  </div>
+}
+
+table Step | label: Str {
+  set_out  | "Let her walk"
+  skip     | "Skip to the end"
+}
+
+live step: Step = if walk.is_walking { :skip } else { :set_out }
+
+fn take_step() {
+  match @step {
+    :set_out => game.set_out()
+    :skip => walk.skip()
+  }
+}
+
+// One button does each step in turn, so it keeps the focus. A double click counts as one press.
+view MainButton() {
+  <button class="primary" on.click={if event.click_count <= 1 { take_step() }}>
+    {@step.label}
+  </button>
 }

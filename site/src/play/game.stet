@@ -4,6 +4,7 @@ import ../rules/board { Board }
 import ../rules/geometry { Point, Side }
 import ../rules/vector { Vector }
 import ./hand { Hand, Move }
+import ./walk
 import ./words
 
 pub var played = Board(named.all[0])
@@ -22,6 +23,13 @@ pub live preview = with_twig(@played, @aim)
 fn with_twig(take trial: Board, twig: Side?) -> Board {
   if twig is some(aimed) { _ = trial.lay(aimed) }
   trial
+}
+
+// Taking hold of a peg calls her home, so that her old trail doesn't hide the new route.
+task call_her_home {
+  restart on @held
+
+  if @held is not none { walk.clear() }
 }
 
 pub fn press(pointer: Int, spot: Vector) { @player.press(pointer, spot) }
@@ -46,19 +54,25 @@ pub fn make(move: Move) {
 
 fn lay(twig: Side) {
   if @played.lay(twig) is some(refusal) {
-    @notice = words.refused(refusal)
+    start_afresh(words.refused(refusal))
     return
   }
 
-  after_change(words.laid(@played.effect_of(twig)))
+  start_afresh(words.laid(@played.effect_of(twig)))
 }
 
 fn pick_up(twig: Side) {
   @played.pick_up(twig)
-  after_change("You picked up a twig.")
+  start_afresh("You picked up a twig.")
 }
 
-fn after_change(news: Str) {
+fn start_afresh(news: Str) {
   let_go()
+  walk.clear()
   @notice = news
+}
+
+pub fn set_out() {
+  start_afresh("")
+  walk.start(@played)
 }

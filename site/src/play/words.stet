@@ -1,5 +1,7 @@
-// What the page says about a move.
+// What the page says about moves and outings.
 import ../rules/board { Board, Effect, Refusal }
+import ../rules/cellar { Cellar }
+import ../rules/outing { Ending, Outing }
 
 pub table refused(refusal: Refusal) -> Str {
   :none_left    => "You have no twigs left. Tap one to pick it up."
@@ -23,4 +25,22 @@ pub fn forecast(played: Board) -> Text {
   share = if passed == room.crumbs.size { "all" } else { "{passed} of" }
   danger = if webs == 0 { "" } else { ", and {webs.with_noun("web", "webs")}" }
   "Her route passes {share} {room.crumbs.size} crumbs{danger}."
+}
+
+pub table verdict(ending: Ending) -> Str {
+  :fed          => "Home, with every crumb!"
+  :hungry       => "Home, but still hungry."
+  :out_of_order => "Every crumb, but out of order."
+  :caught       => "She walked into a web!"
+}
+
+pub fn account(outcome: Outing, room: Cellar) -> Text {
+  missed = room.crumbs.size - outcome.collected.size
+  order = outcome.collected.filter_map(crumb => room.number_of(crumb)).map(number => "{number}")
+  match outcome.ending {
+    :fed => "She walked {outcome.walked.size} sides, and never let go."
+    :hungry => "She left {missed.with_noun("crumb", "crumbs")} in the dark."
+    :out_of_order => "She ate them as {order.join(", ")}."
+    :caught => "Shut it away with twigs, so that she never walks that side."
+  }
 }

@@ -74,6 +74,11 @@ pub fn Cellar.walls(self) -> List<Side> {
   outline(@room) + @things.flat_map(thing => thing.walls())
 }
 
+// Crumbs are numbered from 1, and only in an ordered cellar.
+pub fn Cellar.number_of(self, crumb: Side) -> Int? {
+  if @is_ordered { @crumbs.find(crumb).map(index => Int(index) + 1) } else { none }
+}
+
 // The corners that a twig can be tied to.
 pub fn Cellar.pegs(self) -> List<Point> {
   var pegs = copy @room

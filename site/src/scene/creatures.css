@@ -13,7 +13,7 @@ path { stroke-linecap: round; stroke-linejoin: round; }
 .spider path { fill: none; }
 .stare { stroke: #ff6b6b; stroke-width: 0.5; }
 
-.bread { fill: #f8e2a8; stroke: #b9772c; stroke-width: 0.5; }
+.bread { fill: var(--bread, #f8e2a8); stroke: #b9772c; stroke-width: 0.5; }
 .holes { stroke: #c9984c; stroke-width: 0.7; }
 .numeral { font: 800 4.2px var(--font-sans); fill: #3a2008; text-anchor: middle; }
 

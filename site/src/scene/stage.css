@@ -25,5 +25,18 @@
 
 .overlay { pointer-events: none; }
 
-.crumb { transition: filter 0.4s, opacity 0.3s; }
-.crumb.stranded { filter: saturate(0.2) brightness(0.66); }
+.morsel { transition: filter 0.4s, scale 0.25s; }
+.stranded .morsel { filter: saturate(0.2) brightness(0.66); }
+.eaten .morsel { scale: 0; }
+
+.ring { fill: none; stroke: var(--glow); stroke-width: 0.4; opacity: 0; }
+.ring.missed { stroke: var(--alarm); opacity: 1; }
+
+@media (prefers-reduced-motion: no-preference) {
+  .eaten .ring { animation: burst 0.7s ease-out; }
+}
+
+@keyframes burst {
+  from { opacity: 1; }
+  to { scale: 2.6; }
+}

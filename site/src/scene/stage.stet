@@ -2,6 +2,8 @@
 import ../drawing/svg
 import ../drawing/trail { Trail }
 import ../play/game
+import ../play/walk
+import ./light { Light }
 import ../rules/vector { Vector, beside }
 import ./creatures { Cricket, Crumb, Web }
 import ./route { Route, ShutAway }
@@ -36,6 +38,7 @@ pub view Stage() {
       <Grime/>
     </svg>
     <svg viewBox={svg.view_box} aria-hidden="true"><Furniture/></svg>
+    <Light/>
     <svg viewBox={svg.view_box} role="group" aria-label="The cellar">
       <Route path={@path}/>
       <Draft/>
@@ -44,7 +47,7 @@ pub view Stage() {
     </svg>
     <svg class="overlay" viewBox={svg.view_box} aria-hidden="true">
       <Crumbs/>
-      <Cricket path={@path} distance={0.0} is_walking={false}/>
+      <Walker/>
     </svg>
   </div>
 }
@@ -60,8 +63,27 @@ view Furniture() {
 
 view Crumbs() {
   for i, crumb in @room.crumbs key i {
-    <g class="crumb" class.stranded={not @sides.has(crumb)} transform={svg.moved(beside(crumb))}>
-      <Crumb number={if @room.is_ordered { i + 1 } else { none }}/>
+    <g
+      class="crumb"
+      class.stranded={not @sides.has(crumb)}
+      class.eaten={walk.collected.has(crumb)}
+      transform={svg.moved(beside(crumb))}
+    >
+      <g class="morsel"><Crumb number={@room.number_of(crumb)}/></g>
+      <circle
+        class="ring"
+        class.missed={walk.finished?.ending == :hungry and not walk.collected.has(crumb)}
+        r="4.2"
+      />
     </g>
+  }
+}
+
+// Unless she's walking or caught, she waits at her door.
+view Walker() {
+  if walk.trip is some(trip) and (walk.is_walking or trip.outcome.ending == :caught) {
+    <Cricket path={trip.path} distance={walk.distance} is_walking={walk.is_walking}/>
+  } else {
+    <Cricket path={@path} distance={0.0} is_walking={false}/>
   }
 }
