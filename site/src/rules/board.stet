@@ -49,6 +49,13 @@ pub fn Board.new(take cellar: Cellar) -> Board {
   Board { cellar, twigs: [], fixed: walls.sides, walls }
 }
 
+// Any of the twigs that break a rule are left out.
+pub fn Board.with_twigs(take room: Cellar, twigs: [Side]) -> Board {
+  var laid = Board(room)
+  for twig in twigs { _ = laid.lay(twig) }
+  laid
+}
+
 // Why this twig can't be laid, or none if it can.
 pub fn Board.refusal(self, twig: Side) -> Refusal? {
   if @twigs_left() == 0 { return :none_left }
