@@ -12,3 +12,5 @@
   --alarm: #ff9488;
   --hint: #8fd3ff;
 }
+
+dialog h2 { font: 500 1.6rem var(--font-heading); color: #fbeed3; }

@@ -9,6 +9,7 @@ h2 { font: 500 2rem / 1.1 var(--font-heading); color: #fbeed3; }
   text-transform: uppercase;
   color: #a89c88;
 }
+.ordered { margin-inline-start: 0.8rem; color: var(--glow); }
 
 .controls { grid-area: controls; display: grid; gap: 0.9rem; align-content: end; }
 

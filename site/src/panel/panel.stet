@@ -1,4 +1,6 @@
 // The words and controls beside the cellar.
+import router
+import ../cellars/stairs { deepest }
 import ../play/game
 import ../play/walk
 import ../play/words
@@ -7,6 +9,10 @@ import ../scene/twigs { Twig }
 
 pub view Intro() {
   <section class="intro">
+    <p class="caption">
+      <span>"Cellar {game.depth}"</span>
+      if game.played.cellar.is_ordered { <span class="ordered">"Crumbs in order"</span> }
+    </p>
     <h2>{game.played.cellar.name}</h2>
     <p class="advice">{game.played.cellar.advice}</p>
   </section>
@@ -81,14 +87,22 @@ view Report() {
 table Step | label: Str {
   set_out  | "Let her walk"
   skip     | "Skip to the end"
+  descend  | "Next cellar"
 }
 
-live step: Step = if walk.is_walking { :skip } else { :set_out }
+live step: Step = if walk.is_walking {
+  :skip
+} else if walk.is_won and game.depth < deepest {
+  :descend
+} else {
+  :set_out
+}
 
 fn take_step() {
   match @step {
     :set_out => game.set_out()
     :skip => walk.skip()
+    :descend => router.push("?cellar={game.depth + 1}")
   }
 }
 

@@ -1,13 +1,16 @@
 // The cellar that's being played, and what the player is doing to it.
-import ../cellars/named
+import router
+import ../cellars/stairs { Depth, cellar_at }
 import ../rules/board { Board }
 import ../rules/geometry { Point, Side }
 import ../rules/vector { Vector }
 import ./hand { Hand, Move }
 import ./walk
 import ./words
+import ./progress
 
-pub var played = Board(named.all[0])
+pub var depth: Depth = addressed_depth() else progress.first_unsolved()
+pub var played = as_it_was_left(@depth)
 pub var player = Hand()
 
 // What the last move did, or why it was refused.
@@ -23,6 +26,33 @@ pub live preview = with_twig(@played, @aim)
 fn with_twig(take trial: Board, twig: Side?) -> Board {
   if twig is some(aimed) { _ = trial.lay(aimed) }
   trial
+}
+
+fn addressed_depth() -> Depth? { Depth.of(try (try router.query("cellar")).to_int()) }
+
+fn as_it_was_left(number: Depth) -> Board {
+  Board.with_twigs(cellar_at(number), progress.twigs_in(number))
+}
+
+// The address always names the cellar, so that links, reloading and Back all work.
+task follow_address {
+  restart on router.url
+
+  wanted = addressed_depth() else {
+    router.replace("?cellar={@depth}")
+    return
+  }
+
+  if wanted == @depth { return }
+  start_afresh("")
+  @depth = wanted
+  @played = as_it_was_left(wanted)
+}
+
+task record_win {
+  run while walk.is_won
+
+  progress.mark_solved(@depth)
 }
 
 // Taking hold of a peg calls her home, so that her old trail doesn't hide the new route.
@@ -58,12 +88,17 @@ fn lay(twig: Side) {
     return
   }
 
-  start_afresh(words.laid(@played.effect_of(twig)))
+  keep_change(words.laid(@played.effect_of(twig)))
 }
 
 fn pick_up(twig: Side) {
   @played.pick_up(twig)
-  start_afresh("You picked up a twig.")
+  keep_change("You picked up a twig.")
+}
+
+fn keep_change(news: Str) {
+  progress.save_twigs(@depth, @played.twigs)
+  start_afresh(news)
 }
 
 fn start_afresh(news: Str) {

@@ -1,12 +1,15 @@
 // Exact geometry, in whole numbers. As on a screen, x grows to the east and y to the south.
+import json { Json }
 
 pub type Coordinate = Int where 0 <= it <= 255
 
 pub data Point { x: Coordinate, y: Coordinate }
+Point is Json
 
 // One side of a straight wall: the one that she walks from `from` to `to`, with the wall on her
 // right. Where it doesn't matter which, either side stands for the whole wall.
 pub data Side { from: Point, to: Point }
+Side is Json
 
 // Bearings are this fine so that no two directions between points round to the same one.
 const quarter_turn = 1_000_000

@@ -1,0 +1,83 @@
+// Page tests of going from cellar to cellar, and of what's remembered.
+import test_tabs { css, open_tab, wait }
+import ./cellars/stairs { cellar_at }
+import ./playing { choose, detail, headline, lay, walk_to_the_end }
+import ./rules/geometry { point, side }
+
+with test_tabs
+
+test "the named cellars and the first deep one can be played through" {
+  tab = open_tab("/")
+  for depth in 1..=13 {
+    expect tab.is_visible("Cellar {depth}") and tab.is_visible("Crumbs in order") == (depth >= 7)
+    lay(tab, cellar_at(depth).answer)
+    walk_to_the_end(tab)
+    expect headline(tab) == "Home, with every crumb!"
+    tab.click("Next cellar")
+  }
+
+  tab.click("Cellars")
+  expect tab.count(css("a.solved")) == 13 and tab.count(css("dialog a")) == 14
+}
+
+test "twigs and wins outlast a reload, and a failed walk isn't a win" {
+  tab = open_tab("/")
+  walk_to_the_end(tab)
+  lay(tab, [side(115, 100, 114, 72)])
+  tab.visit("/")
+  expect tab.is_visible("Cellar 1") and tab.count(css(".twig")) == 1
+  walk_to_the_end(tab)
+  tab.visit("/")
+  expect tab.address() == "/?cellar=2" and tab.count(css(".twig")) == 0
+}
+
+test "leaving in the middle of a winning walk solves neither cellar, and Back returns" {
+  tab = open_tab("/")
+  lay(tab, [side(115, 100, 114, 72)])
+  tab.click("Let her walk")
+  tab.click("Cellars")
+  tab.click("4. The lodger")
+  wait(20s)
+  expect tab.texts(css("h2")) == ["The lodger"]
+  choose(tab, point(10, 12))
+  tab.back()
+  expect tab.is_visible("Cellar 1")
+    and tab.count(css(".twig")) == 1
+    and tab.count(css(".draft")) == 0
+  tab.click("Cellars")
+  expect tab.count(css("a.solved")) == 0
+}
+
+test "an address that names no cellar opens the first" {
+  tab = open_tab("/?cellar={each("0", "101", "-3", "attic", "")}")
+  expect tab.is_visible("Cellar 1") and tab.address() == "/?cellar=1"
+}
+
+test "there's no cellar after the last" {
+  tab = open_tab("/?cellar=100")
+  lay(tab, cellar_at(100).answer)
+  walk_to_the_end(tab)
+  expect headline(tab) == "Home, with every crumb!" and not tab.is_visible("Next cellar")
+}
+
+test "two tabs keep each other's twigs" {
+  (first, second) = (open_tab("/?cellar=1"), open_tab("/?cellar=2"))
+  lay(first, cellar_at(1).answer)
+  lay(second, cellar_at(2).answer)
+  first.reload()
+  second.reload()
+  expect first.count(css(".twig")) == 1 and second.count(css(".twig")) == 3
+}
+
+test "a saved twig that breaks the rules is left out" {
+  tab = open_tab("/")
+  too_long = `{"from":{"x":0,"y":0},"to":{"x":114,"y":72}}`
+  sound = `{"from":{"x":115,"y":100},"to":{"x":114,"y":72}}`
+  tab.store(
+    :local,
+    "one-feeler",
+    `{"visits":[{"depth":1,"twigs":[` + too_long + "," + sound + `]}]}`,
+  )
+  tab.reload()
+  expect tab.name_of(css(".twig")) == "Pick up the twig from 115, 100 to 114, 72"
+}
