@@ -103,3 +103,27 @@ test "picking up a twig while she's walking calls her home" {
   expect headline(tab) == "Her route passes 3 of 4 crumbs."
   expect tab.is_visible("0 of 4 crumbs eaten") and tab.count(css(".thread")) == 0
 }
+
+test "crumbs that are eaten out of order are listed as she ate them" {
+  tab = open_tab("/?cellar=7")
+  expect tab.attribute(css(".crumb", text: "2"), "transform") == "translate(52.00,85.00)"
+  lay(tab, [side(122, 88, 110, 65), side(38, 88, 48, 58)])
+  walk_to_the_end(tab)
+  expect headline(tab) == "Every crumb, but out of order."
+    and detail(tab) == "She ate them as 1, 3, 2."
+  expect tab.texts(css(".plate text")) == ["1", "3", "2"]
+  expect tab.texts(css(".misplaced text")) == ["3", "2"]
+}
+
+test "a web stops her, until two twigs shut it away" {
+  tab = open_tab("/?cellar=4")
+  expect headline(tab) == "Her route passes 1 of 4 crumbs, and 1 web."
+  walk_to_the_end(tab)
+  expect headline(tab) == "She walked into a web!"
+  expect tab.attribute(css(".cricket"), "transform") == "translate(108.00,15.00) rotate(180.0)"
+
+  lay(tab, [side(94, 12, 106, 35), side(106, 35, 122, 12)])
+  expect headline(tab) == "Her route passes 2 of 4 crumbs."
+  expect detail(tab) == "That twig splits a circuit, and shuts part of the room away."
+  expect tab.attribute(css(".shut-away"), "points") == "122,12 94,12 106,35"
+}
