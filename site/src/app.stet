@@ -1,13 +1,21 @@
 import icons { Icon }
+import widgets/shortcuts
 import ./panel/panel { Controls, Intro }
 import ./panel/picker { Picker }
 import ./play/game
+import ./play/commands
 import ./scene/stage { Stage }
 
 view Page() {
   var is_picking = false
+  var listener = shortcuts.Listener()
 
-  <div class="page dark" on.keydown.escape={game.let_go()}>
+  fn press_key(event: KeyEvent) {
+    if event.key == "Escape" { game.let_go() }
+    if @listener.press(event, commands.keyed) is some(command) { commands.run(command) }
+  }
+
+  <div class="page dark" on.keydown={press_key(event)}>
     <header>
       <h1>"One Feeler " <em>"on the"</em> " Wall"</h1>
       <button class="ghost" on.click={@is_picking = true}>

@@ -40,3 +40,8 @@ h2 { font: 500 2rem / 1.1 var(--font-heading); color: #fbeed3; }
 .lost strong { color: var(--alarm); }
 
 .primary { min-height: 3rem; font-size: 1.05rem; font-weight: 600; }
+
+.buttons { display: grid; gap: 0.6rem; }
+.tools { display: grid; grid-template-columns: repeat(4, 1fr); }
+.tools button { flex-direction: column; gap: 0.15rem; height: auto; padding: 0.35rem 0.5rem; font-size: 0.75rem; }
+.tools :global(svg) { width: 1.15rem; height: 1.15rem; }

@@ -1,6 +1,6 @@
 // The words and controls beside the cellar.
-import router
-import ../cellars/stairs { deepest }
+import icons { Icon }
+import ../play/commands { Command }
 import ../play/game
 import ../play/walk
 import ../play/words
@@ -22,7 +22,7 @@ pub view Controls() {
   <section class="controls" aria-label="Controls">
     <div class="trays"><TwigTray/><CrumbTray/></div>
     <Report/>
-    <MainButton/>
+    <div class="buttons"><Tools/><MainButton/></div>
   </section>
 }
 
@@ -84,31 +84,29 @@ view Report() {
   </div>
 }
 
-table Step | label: Str {
-  set_out  | "Let her walk"
-  skip     | "Skip to the end"
-  descend  | "Next cellar"
-}
-
-live step: Step = if walk.is_walking {
-  :skip
-} else if walk.is_won and game.depth < deepest {
-  :descend
-} else {
-  :set_out
-}
-
-fn take_step() {
-  match @step {
-    :set_out => game.set_out()
-    :skip => walk.skip()
-    :descend => router.push("?cellar={game.depth + 1}")
-  }
-}
-
 // One button does each step in turn, so it keeps the focus. A double click counts as one press.
 view MainButton() {
-  <button class="primary" on.click={if event.click_count <= 1 { take_step() }}>
-    {@step.label}
+  <button class="primary" on.click={if event.click_count <= 1 { commands.run(commands.foremost) }}>
+    {commands.foremost.label}
+  </button>
+}
+
+view Tools() {
+  <div class="tools">
+    <Tool command={:undo}><Icon name={icons.undo_2}/></Tool>
+    <Tool command={:redo}><Icon name={icons.redo_2}/></Tool>
+    <Tool command={:clear}><Icon name={icons.eraser}/></Tool>
+    <Tool command={:hint}><Icon name={icons.lightbulb}/></Tool>
+  </div>
+}
+
+view Tool(command: Command, children: view()) {
+  <button
+    class="ghost"
+    disabled={not commands.is_available(command)}
+    on.click={commands.run(command)}
+  >
+    children()
+    {command.label}
   </button>
 }

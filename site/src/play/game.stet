@@ -1,5 +1,6 @@
 // The cellar that's being played, and what the player is doing to it.
 import router
+import extra/undo
 import ../cellars/stairs { Depth, cellar_at }
 import ../rules/board { Board }
 import ../rules/geometry { Point, Side }
@@ -12,9 +13,16 @@ import ./progress
 pub var depth: Depth = addressed_depth() else progress.first_unsolved()
 pub var played = as_it_was_left(@depth)
 pub var player = Hand()
+pub var history = undo.History<Board>.new()
+
+// The twigs of the cellar's answer that the player has asked to see.
+pub var hints = List<Side>()
 
 // What the last move did, or why it was refused.
 pub var notice = ""
+
+pub live next_hint =
+  @played.cellar.answer.first_where(twig => not @hints.has(twig) and not @played.has_twig(twig))
 
 pub live aim = @player.aim(@played)
 pub live held = @player.held
@@ -47,6 +55,8 @@ task follow_address {
   start_afresh("")
   @depth = wanted
   @played = as_it_was_left(wanted)
+  @history.clear()
+  @hints.clear()
 }
 
 task record_win {
@@ -83,17 +93,42 @@ pub fn make(move: Move) {
 }
 
 fn lay(twig: Side) {
+  before = @played
   if @played.lay(twig) is some(refusal) {
     start_afresh(words.refused(refusal))
     return
   }
 
+  @history.record(before)
   keep_change(words.laid(@played.effect_of(twig)))
 }
 
 fn pick_up(twig: Side) {
+  @history.record(@played)
   @played.pick_up(twig)
   keep_change("You picked up a twig.")
+}
+
+pub fn clear() {
+  @history.record(@played)
+  @played = Board(@played.cellar)
+  keep_change("You picked up all the twigs.")
+}
+
+pub fn step_back() {
+  @history.undo(edit @played)
+  keep_change("Undone.")
+}
+
+pub fn step_forward() {
+  @history.redo(edit @played)
+  keep_change("Redone.")
+}
+
+pub fn hint() {
+  twig = @next_hint else return
+  @hints.push(twig)
+  start_afresh("One answer has a twig on each blue line. Your own may have to move.")
 }
 
 fn keep_change(news: Str) {

@@ -9,7 +9,7 @@ import ./creatures { Cricket, Crumb, Web }
 import ./route { Route, ShutAway }
 import ./scenery { Floor, Grime, Home, Masonry }
 import ./things { Standing }
-import ./twigs { Draft, Pegs, Twigs }
+import ./twigs { Draft, Hints, Pegs, Twigs }
 
 live room = game.played.cellar
 live sides = game.preview.route()
@@ -41,6 +41,7 @@ pub view Stage() {
     <Light/>
     <svg viewBox={svg.view_box} role="group" aria-label="The cellar">
       <Route path={@path}/>
+      <Hints/>
       <Draft/>
       <Twigs/>
       <Pegs/>

@@ -1,6 +1,6 @@
 .twig, .peg { outline: none; cursor: pointer; }
 
-.bark, .wood, .draft { fill: none; stroke-linecap: round; stroke-linejoin: round; }
+.bark, .wood, .draft, .hint { fill: none; stroke-linecap: round; stroke-linejoin: round; }
 .bark { stroke: #1c1a0a; stroke-width: 1.8; }
 .wood { stroke: #a9a85c; stroke-width: 1.1; }
 .leaf { fill: #7fc468; stroke: #1c1a0a; stroke-width: 0.2; }
@@ -14,6 +14,8 @@
 .target .head, [aria-pressed="true"] .head { fill: var(--leaf); }
 [aria-pressed="true"] .head { scale: 1.7; }
 .peg:focus-visible .halo { stroke: #fff; stroke-width: 0.7; }
+
+.hint { stroke: var(--hint); stroke-width: 0.9; stroke-dasharray: 1.4 1.8; }
 
 .reach, .draft { pointer-events: none; }
 .reach { fill: #a8e09a0a; stroke: #a8e09a55; stroke-width: 0.25; stroke-dasharray: 1 1; }

@@ -6,6 +6,7 @@ import ../rules/geometry { Point, Side }
 import ../rules/vector { Vector }
 
 fn place_name(peg: Point) -> Text { "{peg.x}, {peg.y}" }
+fn span_name(twig: Side) -> Text { "from {place_name(twig.from)} to {place_name(twig.to)}" }
 
 pub view Twigs() {
   for twig in game.played.twigs key svg.polygon([twig.from, twig.to]) {
@@ -14,7 +15,7 @@ pub view Twigs() {
       class.pointed={game.player.twig_under(game.played) == twig}
       role="button"
       tabindex="0"
-      aria-label="Pick up the twig from {place_name(twig.from)} to {place_name(twig.to)}"
+      aria-label="Pick up the twig {span_name(twig)}"
       on.keydown.enter={game.make(:pick_up(twig))}
       on.keydown.space.prevent={game.make(:pick_up(twig))}
     >
@@ -57,6 +58,19 @@ pub view Pegs() {
       <circle class="halo" r="2.8"/>
       <circle class="head" r="1.15"/>
     </g>
+  }
+}
+
+pub view Hints() {
+  for i, twig in game.hints key i {
+    if not game.played.has_twig(twig) {
+      <polyline
+        class="hint"
+        points={svg.polygon([twig.from, twig.to])}
+        role="img"
+        aria-label="Hint: a twig {span_name(twig)}"
+      />
+    }
   }
 }
 

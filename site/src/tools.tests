@@ -1,0 +1,54 @@
+// Page tests of Undo, Clear, hints and the keys.
+import test_tabs { css, open_tab }
+import ./playing { detail, headline, lay }
+import ./rules/geometry { side }
+
+with test_tabs
+
+const to_jar = side(60, 58, 66, 88)
+const to_crate = side(110, 65, 122, 88)
+
+test "Undo takes back Clear and a twig, but a refused twig isn't a step" {
+  tab = open_tab("/?cellar=7")
+  lay(tab, [to_jar, side(10, 12, 150, 88)])
+  expect detail(tab) == "That's too far for a twig."
+  tab.click("Clear")
+  expect tab.is_visible("2 twigs left") and tab.is_disabled("Clear")
+  tab.click("Undo")
+  expect tab.is_visible("1 twig left") and tab.count(css(".spare.used")) == 1
+  tab.click("Undo")
+  expect tab.is_visible("2 twigs left") and tab.is_disabled("Undo")
+  tab.click("Redo")
+  tab.reload()
+  expect tab.is_visible("1 twig left")
+}
+
+test "Undo puts back a twig that was picked up" {
+  tab = open_tab("/?cellar=7")
+  lay(tab, [to_jar])
+  tab.press_in(css(".twig"), "space")
+  tab.press("ctrl+z")
+  expect tab.count(css(".twig")) == 1
+}
+
+test "a hint skips a twig that's laid, and goes once it's followed" {
+  tab = open_tab("/?cellar=7")
+  lay(tab, [to_jar.flipped()])
+  tab.click("Hint")
+  expect tab.attribute(css(".hint"), "points") == "110,65 122,88" and tab.is_disabled("Hint")
+  lay(tab, [to_crate])
+  expect tab.count(css(".hint")) == 0
+}
+
+test "the keys play a cellar, and its hints and history stay behind" {
+  tab = open_tab("/?cellar=7")
+  for key in ["n", "h"] { tab.press(key) }
+  lay(tab, [to_jar, to_crate])
+  for key in ["w", "s", "n"] { tab.press(key) }
+  expect tab.is_visible("Cellar 8") and tab.is_disabled("Undo") and tab.count(css(".hint")) == 0
+}
+
+test "random play never breaks the page" {
+  tab = open_tab("/?cellar=5")
+  tab.run_random_steps(80)
+}
