@@ -1,14 +1,17 @@
 import icons { Icon }
 import widgets/shortcuts
+import widgets/tooltips
 import ./panel/panel { Controls, Intro }
 import ./panel/picker { Picker }
 import ./play/game
+import ./play/chimes
 import ./play/commands
 import ./scene/stage { Stage }
 
 view Page() {
   var is_picking = false
   var listener = shortcuts.Listener()
+  live sound_label = if chimes.is_on { "Turn sound off" } else { "Turn sound on" }
 
   fn press_key(event: KeyEvent) {
     if event.key == "Escape" { game.let_go() }
@@ -21,12 +24,21 @@ view Page() {
       <button class="ghost" on.click={@is_picking = true}>
         <Icon name={icons.layout_grid}/>"Cellars"
       </button>
+      <button
+        class="ghost icon"
+        aria-label={@sound_label}
+        data-tip={@sound_label}
+        on.click={chimes.toggle()}
+      >
+        <Icon name={if chimes.is_on { icons.volume_2 } else { icons.volume_x }}/>
+      </button>
     </header>
     <main>
       <Intro/>
       <Stage/>
       <Controls/>
     </main>
+    <tooltips.Tooltips/>
     if @is_picking { <Picker on.close={@is_picking = false}/> }
   </div>
 }

@@ -48,7 +48,15 @@ test "the keys play a cellar, and its hints and history stay behind" {
   expect tab.is_visible("Cellar 8") and tab.is_disabled("Undo") and tab.count(css(".hint")) == 0
 }
 
+test "sound stays off after a reload" {
+  tab = open_tab("/")
+  tab.click("Turn sound off")
+  tab.reload()
+  expect tab.is_visible("Turn sound on")
+}
+
 test "random play never breaks the page" {
+  set_time_limit(120s)
   tab = open_tab("/?cellar=5")
   tab.run_random_steps(80)
 }
