@@ -4,12 +4,14 @@ import widgets/tooltips
 import ./panel/panel { Controls, Intro }
 import ./panel/picker { Picker }
 import ./play/game
+import ./panel/help { Help }
 import ./play/chimes
 import ./play/commands
 import ./scene/stage { Stage }
 
 view Page() {
   var is_picking = false
+  var shows_help = false
   var listener = shortcuts.Listener()
   live sound_label = if chimes.is_on { "Turn sound off" } else { "Turn sound on" }
 
@@ -32,12 +34,21 @@ view Page() {
       >
         <Icon name={if chimes.is_on { icons.volume_2 } else { icons.volume_x }}/>
       </button>
+      <button
+        class="ghost icon"
+        aria-label="How to play"
+        data-tip="How to play"
+        on.click={@shows_help = true}
+      >
+        <Icon name={icons.circle_question_mark}/>
+      </button>
     </header>
     <main>
       <Intro/>
       <Stage/>
       <Controls/>
     </main>
+    if @shows_help { <Help on.close={@shows_help = false}/> }
     <tooltips.Tooltips/>
     if @is_picking { <Picker on.close={@is_picking = false}/> }
   </div>

@@ -48,6 +48,14 @@ test "the keys play a cellar, and its hints and history stay behind" {
   expect tab.is_visible("Cellar 8") and tab.is_disabled("Undo") and tab.count(css(".hint")) == 0
 }
 
+test "the game's keys do nothing while the help is open" {
+  tab = open_tab("/")
+  tab.click("How to play")
+  tab.press("w")
+  tab.click("Back to the cellar")
+  expect headline(tab) == "Her route passes 3 of 4 crumbs."
+}
+
 test "sound stays off after a reload" {
   tab = open_tab("/")
   tab.click("Turn sound off")
