@@ -13,4 +13,5 @@
   --hint: #8fd3ff;
 }
 
+h1, h2 { margin: 0; }
 dialog h2 { font: 500 1.6rem var(--font-heading); color: #fbeed3; }

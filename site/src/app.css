@@ -18,3 +18,16 @@ main {
   grid-template: "stage intro" auto "stage controls" 1fr / minmax(0, 1fr) 19.5rem;
   gap: 1rem 1.5rem;
 }
+
+@media (orientation: landscape) and (max-height: 36rem) {
+  .page { max-width: calc((100dvh - 3.6rem) * 176 / 116 + 24rem); gap: 0.2rem; padding-block: 0.3rem; }
+  main { grid-template-areas: "stage controls" "intro intro"; }
+}
+
+@media (orientation: portrait) {
+  .page { max-width: 40rem; gap: 0.2rem; align-content: start; padding: 0.4rem 0.75rem; }
+  header { gap: 0; }
+  h1 { font-size: 1.2rem; }
+  .label { display: none; }
+  main { grid-template: "intro" "stage" "controls" / minmax(0, 1fr); gap: 0.4rem; }
+}

@@ -23,8 +23,8 @@ view Page() {
   <div class="page dark" on.keydown={press_key(event)}>
     <header>
       <h1>"One Feeler " <em>"on the"</em> " Wall"</h1>
-      <button class="ghost" on.click={@is_picking = true}>
-        <Icon name={icons.layout_grid}/>"Cellars"
+      <button class="ghost" aria-label="Cellars" on.click={@is_picking = true}>
+        <Icon name={icons.layout_grid}/><span class="label">"Cellars"</span>
       </button>
       <button
         class="ghost icon"

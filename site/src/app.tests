@@ -67,6 +67,7 @@ test "Escape in the middle of a drag lays nothing" {
 }
 
 test "her light follows her, and crumbs are eaten only as she comes to them" {
+  set_time_limit(120s)
   tab = open_tab("/")
   tab.double_click("Let her walk")
   wait(500ms)

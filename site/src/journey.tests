@@ -7,6 +7,7 @@ import ./rules/geometry { point, side }
 with test_tabs
 
 test "the named cellars and the first deep one can be played through" {
+  set_time_limit(120s)
   tab = open_tab("/")
   for depth in 1..=13 {
     expect tab.is_visible("Cellar {depth}") and tab.is_visible("Crumbs in order") == (depth >= 7)

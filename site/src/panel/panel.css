@@ -45,3 +45,22 @@ h2 { font: 500 2rem / 1.1 var(--font-heading); color: #fbeed3; }
 .tools { display: grid; grid-template-columns: repeat(4, 1fr); }
 .tools button { flex-direction: column; gap: 0.15rem; height: auto; padding: 0.35rem 0.5rem; font-size: 0.75rem; }
 .tools :global(svg) { width: 1.15rem; height: 1.15rem; }
+
+@media (orientation: portrait), (max-height: 36rem) {
+  .intro { gap: 0.1rem; }
+  h2 { font-size: 1.35rem; }
+  .advice { font-size: 0.82rem; line-height: 1.3; }
+  .caption { font-size: 0.64rem; }
+
+  .controls { gap: 0.4rem; }
+  .trays { grid-template-columns: 2fr 3fr; gap: 0; }
+  .tray { gap: 0.1rem; }
+  .tray svg { height: 1.35rem; }
+  .report { min-height: 3.2rem; gap: 0; padding: 0.3rem 0.6rem; font-size: 0.9rem; }
+  .report span { font-size: 0.78rem; }
+}
+
+@media (orientation: portrait) {
+  .buttons { grid-template-columns: auto 1fr; }
+  .primary { font-size: 0.95rem; }
+}

@@ -15,7 +15,7 @@ path { stroke-linecap: round; stroke-linejoin: round; }
 
 .bread { fill: var(--bread, #f8e2a8); stroke: #b9772c; stroke-width: 0.5; }
 .holes { stroke: #c9984c; stroke-width: 0.7; }
-.numeral { font: 800 4.2px var(--font-sans); fill: #3a2008; text-anchor: middle; }
+.numeral { font: 800 4.2px var(--font-sans); fill: #3a2008; text-anchor: middle; rotate: var(--upright, 0deg); }
 
 @media (prefers-reduced-motion: no-preference) {
   .free { transform-origin: 3.9px 0; animation: sway 1.3s ease-in-out infinite alternate; }

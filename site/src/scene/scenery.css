@@ -12,6 +12,5 @@
 .wall-shadow { fill: none; stroke: #0000002e; }
 .wall-face { fill: none; stroke: #75665a; stroke-width: 0.9; stroke-linejoin: round; }
 
-.doorstep { fill: #ffb45a1f; }
 .arch { fill: #c9742b; stroke: #8d7c69; stroke-width: 1; }
 .hearth { fill: #ffd98c; }

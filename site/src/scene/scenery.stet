@@ -63,7 +63,11 @@ pub view Grime() {
 
 pub view Home(side: Side) {
   <g class="home" transform={svg.on_side(side)}>
-    <path class="doorstep" d="M-4.4 0L-7-7.5Q0-10 7-7.5L4.4 0z"/>
+    <radialGradient id="doorstep" gradientUnits="userSpaceOnUse" cx="0" cy="0" r="20">
+      <stop offset="0" stop-color="#ffb45a" stop-opacity="0.34"/>
+      <stop offset="1" stop-color="#ffb45a" stop-opacity="0"/>
+    </radialGradient>
+    <path d="M-20 0a20 20 0 0 1 40 0z" fill="url(#doorstep)"/>
     <path class="arch" d="M-4.6-.4V1.6a4.6 4.6 0 0 0 9.2 0V-.4"/>
     <path class="hearth" d="M-2.8-.4V1.4a2.8 2.8 0 0 0 5.6 0V-.4z"/>
   </g>

@@ -3,7 +3,7 @@
   align-self: center;
   position: relative;
   aspect-ratio: 176 / 116;
-  overflow: hidden;
+  overflow: clip;
   isolation: isolate;
   border-radius: 14px;
   background: #0d0e13;
@@ -12,7 +12,8 @@
   outline: none;
 }
 
-.stage > svg { position: absolute; inset: 0; width: 100%; height: 100%; will-change: transform; }
+.layers { position: absolute; inset: 0; }
+.layers > svg { position: absolute; inset: 0; width: 100%; height: 100%; will-change: transform; }
 
 /* The masonry fades into the dark of the page. */
 .stage::after {
@@ -39,4 +40,22 @@
 @keyframes burst {
   from { opacity: 1; }
   to { scale: 2.6; }
+}
+
+/* On a tall screen the cellar stands on end, and leaves room for the controls below it. */
+@media (orientation: portrait) {
+  .stage {
+    --upright: -90deg;
+    justify-self: center;
+    width: min(100%, max(19rem, (100svh - 21rem) * 116 / 176));
+    aspect-ratio: 116 / 176;
+  }
+
+  .layers {
+    inset: 50% auto auto 50%;
+    width: calc(100% * 176 / 116);
+    aspect-ratio: 176 / 116;
+    translate: -50% -50%;
+    rotate: 90deg;
+  }
 }

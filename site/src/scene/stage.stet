@@ -15,8 +15,10 @@ live room = game.played.cellar
 live sides = game.preview.route()
 live path = Trail.round(@sides)
 
+// On a tall screen, the style sheet gives the cellar a quarter turn clockwise.
 fn spot_of(event: PointerEvent) -> Vector {
-  (across, down) = (event.x / event.width, event.y / event.height)
+  (x, y) = (event.x / event.width, event.y / event.height)
+  (across, down) = if event.height > event.width { (y, 1.0 - x) } else { (x, y) }
   Vector { x: across * svg.width - svg.margin, y: down * svg.height - svg.margin }
 }
 
@@ -32,13 +34,19 @@ pub view Stage() {
     on.pointercancel={game.let_go()}
     on.pointerleave={game.point_away()}
   >
+    <Layers/>
+  </div>
+}
+
+view Layers() {
+  <div class="layers">
     <svg viewBox={svg.view_box} aria-hidden="true">
       <Floor/>
       <Masonry room={@room.room}/>
       <Grime/>
     </svg>
-    <svg viewBox={svg.view_box} aria-hidden="true"><Furniture/></svg>
     <Light/>
+    <svg viewBox={svg.view_box} aria-hidden="true"><Furniture/></svg>
     <svg viewBox={svg.view_box} role="group" aria-label="The cellar">
       <Route path={@path}/>
       <Hints/>
