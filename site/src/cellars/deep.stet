@@ -26,7 +26,7 @@ fn furnish(name: Str, edit rng: Rng) -> Cellar {
   corners = [rooms.hall, rooms.vault, rooms.chimney][rng.below(3)]
   var room = Cellar {
     name,
-    advice: "The stairs go on down. The crumbs are wanted in order, and the web has to be shut away.",
+    advice: "Few crickets come this deep. Shut the web away, and serve the crumbs in order.",
     room: corners,
     things: [],
     home: outline(corners)[rng.below(corners.size)],

@@ -6,8 +6,8 @@ import ./rooms
 pub const all: List<Cellar> = [
   Cellar {
     name: "The jam jar",
-    advice: "She never lets go of the wall, so she can't reach the crumb by the jar. Draw a "
-      + "twig from a peg on the wall to a corner of the jar.",
+    advice: "Get the cricket past every crumb, and home. She never lets go of the wall, so draw "
+      + "a twig from a peg on the wall to a corner of the jar.",
     room: rooms.hall,
     things: [
       jar(108, 62),
@@ -44,7 +44,10 @@ pub const all: List<Cellar> = [
       slat([(108, 80), (126, 68), (144, 76)]),
     ],
     home: side(64, 100, 96, 100),
-    crumbs: [side(144, 76, 126, 68), side(128, 100, 160, 100), side(34, 68, 40, 44)],
+    crumbs: [
+      side(126, 68, 144, 76), side(126, 68, 108, 80), side(40, 44, 34, 68), side(40, 44, 24, 24),
+      side(64, 24, 64, 0),
+    ],
     answer: [side(0, 33, 24, 24), side(128, 100, 144, 76)],
   },
   Cellar {

@@ -1,3 +1,4 @@
+import ../cellars/stairs { cellar_at }
 import ../rules/geometry { side }
 import ../rules/samples { board_with, two_crates }
 
@@ -18,4 +19,22 @@ test "she keeps a feeler's length from a slat as she rounds its ends" {
   slat = side(20, 20, 50, 40)
   trail = Trail.round([slat, slat.flipped()])
   for pose in trail.poses_every(0.5) { expect 2.9 < pose.spot.distance_to_wall(slat) < 3.01 }
+}
+
+test "wherever twigs are allowed, her trail stays clear of every wall" (
+  depth: u8,
+  choices: [(u8, u8); 10],
+) {
+  var played = board_with(cellar_at(Int(depth) % 20 + 1), [])
+  for (start, end) in choices {
+    route = played.route()
+    from = route[Int(start) % route.size].from
+    targets = played.targets(from)
+    if targets.is_empty() { continue }
+    expect played.lay(Side { from, to: targets[Int(end) % targets.size] }) is none
+  }
+
+  for pose in Trail.round(played.route()).poses_every(2.0) {
+    expect played.walls.sides.all(wall => pose.spot.distance_to_wall(wall) > 2.9)
+  }
 }
