@@ -121,7 +121,7 @@ test "a web stops her, until two twigs shut it away" {
   expect headline(tab) == "Her route passes 1 of 4 crumbs, and 1 web."
   walk_to_the_end(tab)
   expect headline(tab) == "She walked into a web!"
-  expect tab.attribute(css(".cricket"), "transform") == "translate(108.00,15.00) rotate(180.0)"
+  expect tab.attribute(css(".cricket"), "transform") == "translate(115.00,15.00) rotate(180.0)"
 
   lay(tab, [side(94, 12, 106, 35), side(106, 35, 122, 12)])
   expect headline(tab) == "Her route passes 2 of 4 crumbs."

@@ -11,6 +11,8 @@ import ./scenery { Floor, Grime, Home, Masonry }
 import ./things { Standing }
 import ./twigs { Draft, Hints, Pegs, Twigs }
 
+const web_radius = 7.0
+
 live room = game.played.cellar
 live sides = game.preview.route()
 live path = Trail.round(@sides)
@@ -90,8 +92,12 @@ view Crumbs() {
 
 // Unless she's walking or caught, she waits at her door.
 view Walker() {
-  if walk.trip is some(trip) and (walk.is_walking or trip.outcome.ending == :caught) {
-    <Cricket path={trip.path} distance={walk.distance} is_walking={walk.is_walking}/>
+  if walk.trip is some(trip) and trip.outcome.ending == :caught {
+    // She's drawn no further than the edge of the web, so that she doesn't hide the spider.
+    edge = trip.path.length() - web_radius
+    <Cricket path={trip.path} distance={min(walk.distance, edge)} is_walking={walk.is_walking}/>
+  } else if walk.trip is some(trip) and walk.is_walking {
+    <Cricket path={trip.path} distance={walk.distance} is_walking={true}/>
   } else {
     <Cricket path={@path} distance={0.0} is_walking={false}/>
   }
