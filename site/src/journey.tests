@@ -1,7 +1,7 @@
 // Page tests of going from cellar to cellar, and of what's remembered.
 import test_tabs { css, open_tab, wait }
 import ./cellars/stairs { cellar_at }
-import ./playing { choose, detail, headline, lay, walk_to_the_end }
+import ./playing { choose, headline, lay, walk_to_the_end }
 import ./rules/geometry { point, side }
 
 with test_tabs

@@ -6,9 +6,9 @@ import ../rules/board { Board }
 import ../rules/geometry { Point, Side }
 import ../rules/vector { Vector }
 import ./hand { Hand, Move }
+import ./progress
 import ./walk
 import ./words
-import ./progress
 
 pub var depth: Depth = addressed_depth() else progress.first_unsolved()
 pub var played = as_it_was_left(@depth)

@@ -3,9 +3,9 @@ import ../drawing/svg
 import ../drawing/trail { Trail }
 import ../play/game
 import ../play/walk
-import ./light { Light }
 import ../rules/vector { Vector, beside }
 import ./creatures { Cricket, Crumb, Web }
+import ./light { Light }
 import ./route { Route, ShutAway }
 import ./scenery { Floor, Grime, Home, Masonry }
 import ./things { Standing }
