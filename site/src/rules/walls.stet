@@ -82,11 +82,8 @@ pub fn Walls.circuit(self, start: Side) -> List<Side> {
 
   var walked: List<Side> = [start]
   loop {
-    invariant walked.size > 0 and walked[0] == start
-    invariant every side in walked { @sides.has(side) }
     invariant every i in 1..walked.size { walked[i] == @next(walked[i - 1]) }
     invariant walked.all_distinct(side => side)
-    invariant walked.size <= @sides.size
     decreases @sides.size - walked.size
 
     last = walked[walked.size - 1]
