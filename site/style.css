@@ -6,7 +6,7 @@
   --font-heading: "Iowan Old Style", "Palatino Linotype", Palatino, Georgia, serif;
   --font-size: 1rem;
   --radius: 10px;
-  --background: #0b0a0e;
+  --background: light-dark(#fff, #0b0a0e);
   --glow: #ffd27a;
   --leaf: #a8e09a;
   --alarm: #ff9488;

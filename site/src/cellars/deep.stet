@@ -108,6 +108,7 @@ fn free_side(sides: [Side], room: Cellar, edit rng: Rng) -> Side? {
 
 fn needs_every_twig(room: Cellar) -> Bool {
   room.answer.all(twig => {
-    Outing.on(Board.with_twigs(room, room.answer.filter(other => other != twig))).ending != :fed
+    Outing.on(Board.with_twigs(copy room, room.answer.filter(other => other != twig))).ending
+      != :fed
   })
 }
