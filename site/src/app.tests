@@ -19,6 +19,7 @@ test "a twig brings the jar's crumb onto her route, and there's no second twig" 
   lay(tab, [side(115, 100, 114, 72)])
   expect headline(tab) == "Her route passes all 4 crumbs."
   expect detail(tab) == "That twig joins two circuits into one."
+  expect tab.attribute(css(".twig > g"), "transform") == "translate(114.50,86.00) rotate(-92.0)"
   expect tab.count(css(".crumb.stranded")) == 0 and tab.is_visible("0 twigs left")
 
   lay(tab, [side(92, 100, 102, 72)])
@@ -73,6 +74,9 @@ test "her light follows her, and crumbs are eaten only as she comes to them" {
   wait(500ms)
   expect (tab.attribute(css(".thread"), "points") else "").starts_with("80.00,97.00 92.00,97.00")
   expect (tab.attribute(css(".cricket"), "transform") else "").ends_with(",97.00) rotate(0.0)")
+  thread = tab.attribute(css(".thread"), "points") else ""
+  tip = thread.cut_last(' ').1 else ""
+  expect tab.attribute(css(".cricket"), "transform") == "translate({tip}) rotate(0.0)"
   expect tab.is_visible("0 of 4 crumbs eaten")
 
   // The crumb on the north wall is about 360 along her route, and the next is at about 425.
