@@ -84,6 +84,7 @@ fn crowds(wall: Side, side: Side) -> Bool {
 // Lays the twig, or returns why it can't be laid.
 pub fn Board.lay(edit self, twig: Side) -> Refusal? {
   claim if result is none { @twigs == old @twigs + [twig] } else { identical(self, old self) }
+  claim @cellar == old @cellar and @fixed == old @fixed
 
   if @refusal(twig) is some(refusal) { return refusal }
   @walls.add(twig)
@@ -93,6 +94,7 @@ pub fn Board.lay(edit self, twig: Side) -> Refusal? {
 
 // Only twigs can be picked up, so this does nothing to one of the cellar's own walls.
 pub fn Board.pick_up(edit self, twig: Side) {
+  claim @cellar == old @cellar and @fixed == old @fixed
   claim every other: Side {
     @twigs.has(other) == (old @twigs.has(other) and not other.is_same_wall(twig))
   }
