@@ -1,8 +1,10 @@
 // Page tests of going from cellar to cellar, and of what's remembered.
 import test_tabs { css, open_tab, wait }
+import ./cellars/pinned { published_cellar }
 import ./cellars/stairs { cellar_at }
 import ./playing { choose, headline, lay, walk_to_the_end }
 import ./rules/geometry { point, side }
+import ./rules/vector { Vector, beside }
 
 with test_tabs
 
@@ -81,4 +83,23 @@ test "a saved twig that breaks the rules is left out" {
   )
   tab.reload()
   expect tab.name_of(css(".twig")) == "Pick up the twig from 115, 100 to 114, 72"
+}
+
+// The generator uses sines and square roots, and the page works those out in JavaScript.
+test "the page digs the published cellars, as their maps show" {
+  set_time_limit(120s)
+  tab = open_tab("/?cellar=100")
+  tab.click("Cellars")
+  for depth in 1..=100 {
+    room = published_cellar(depth)
+    map = "dialog a:nth-of-type({depth}) .map"
+    walls = room.walls().map(it => "M{it.from.x},{it.from.y} {it.to.x},{it.to.y}")
+    expect tab.attribute(css("{map} path"), "d") == walls.join("")
+    for i, place in room.crumbs + room.webs {
+      dot = css("{map} circle:nth-of-type({i + 1})")
+      [x, y] = ["cx", "cy"].filter_map(name => (try tab.attribute(dot, name)).to_float())
+        else panic("a dot has no place")
+      expect Vector { x, y }.distance(beside(place)) < 0.01
+    }
+  }
 }

@@ -32,3 +32,11 @@ pub fn board_with(take room: Cellar, twigs: [Side]) -> Board {
   for twig in twigs { expect laid.lay(twig) is none }
   laid
 }
+
+// Every twig that could be laid next, in one of its two directions.
+pub fn possible_twigs(played: Board) -> List<Side> {
+  pegs = played.cellar.pegs()
+  var twigs = List<Side>()
+  for i, from in pegs { twigs += pegs[i + 1..].map(to => Side { from, to }) }
+  twigs.filter(twig => played.refusal(twig) is none)
+}
