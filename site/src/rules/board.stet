@@ -63,7 +63,7 @@ pub fn Board.refusal(self, twig: Side) -> Refusal? {
   if twig.length_squared() > reach * reach { return :too_long }
   if not @walls.can_add(twig) { return :along_wall }
   if @walls.sides.any(wall => twig.crosses(wall)) { return :crosses_wall }
-  if not @cellar.is_open_floor(middle(twig)) { return :off_floor }
+  if not @cellar.is_open_floor(middle(twig.as_wall())) { return :off_floor }
   if @walls.sides.any(
     wall => crowds(twig, wall) or crowds(wall, twig) or crowds(wall, twig.flipped())
   ) {
@@ -77,8 +77,9 @@ fn Board.has_peg(self, peg: Point) -> Bool { @fixed.any(side => side.from == peg
 
 // Whether a wall leaves her no room to round the first corner of a side, or to reach its middle.
 fn crowds(wall: Side, side: Side) -> Bool {
-  if beside(side).distance_to_wall(wall) < feeler_length { return true }
-  not wall.ends_at(side.from) and Vector.of(side.from).distance_to_wall(wall) < 2.0 * feeler_length
+  line = wall.as_wall()
+  if beside(side).distance_to_wall(line) < feeler_length { return true }
+  not line.ends_at(side.from) and Vector.of(side.from).distance_to_wall(line) < 2.0 * feeler_length
 }
 
 // Lays the twig, or returns why it can't be laid.

@@ -1,4 +1,4 @@
-import ./cellar { jar, slat }
+import ./cellar { jar, points, slat }
 import ./geometry { side }
 import ./samples { board_with, east_crumb, east_twig, two_crates, west_crumb, west_twig }
 
@@ -44,6 +44,15 @@ test "a twig can't cross a slat, touch its end, or leave too small a gap beside 
     room.things.push(slat([(55, tip), (55, 45)]))
     expect Board(room).refusal(side(45, 20, 75, 20)) == refusal
   }
+}
+
+// The tip at 105, 74 is exactly 6 from the twig, and floats put it just under from one end.
+test "a gap that's right on the limit is judged the same from either end of the twig" {
+  slats = [slat([(81, 68), (60, 68)]), slat([(111, 84), (130, 84)]), slat([(105, 74), (113, 59)])]
+  room = points([(0, 0), (0, 100), (160, 100), (160, 0)])
+  empty = Board(Cellar { ..two_crates(), room, home: side(0, 0, 0, 100), things: slats })
+  twig = side(111, 84, 81, 68)
+  expect empty.refusal(twig) == empty.refusal(twig.flipped())
 }
 
 test "a twig spans a gap of exactly 34, and no more" {

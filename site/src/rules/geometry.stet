@@ -28,6 +28,12 @@ pub fn Side.length_squared(self) -> Int { @dx() * @dx() + @dy() * @dy() }
 // The other side of the same wall.
 pub fn Side.flipped(self) -> Side { Side { from: @to, to: @from } }
 
+// The same one of a wall's two sides, whichever of them is given. Floats round differently from the
+// two ends of a wall, so a rule that uses them measures along this side.
+pub fn Side.as_wall(self) -> Side {
+  if (@from.x, @from.y) <= (@to.x, @to.y) { self } else { @flipped() }
+}
+
 pub fn Side.is_same_wall(self, other: Side) -> Bool { self == other or self == other.flipped() }
 pub fn Side.ends_at(self, corner: Point) -> Bool { @from == corner or @to == corner }
 
