@@ -27,6 +27,7 @@ pub type Board {
   fixed: List<Side>,
 }
   claim @twigs.size <= @cellar.twig_count()
+  claim every twig in @twigs { @cellar.has_peg(twig.from) and @cellar.has_peg(twig.to) }
   claim every twig in @twigs { twig.length_squared() <= reach * reach }
   claim every twig in @twigs {
     every wall in @walls.sides { not twig.crosses(wall) }
@@ -36,9 +37,12 @@ pub type Board {
     @walls.sides.has(side) == (@fixed.has(side) or @twigs.has(side) or @twigs.has(side.flipped()))
   }
   claim every twig in @twigs { not @fixed.has(twig) and not @fixed.has(twig.flipped()) }
+  claim every side: Side { @fixed.has(side) == @cellar.has_side(side) }
   claim @fixed.has(@cellar.home)
 
 pub fn Board.new(take cellar: Cellar) -> Board {
+  claim result.cellar == cellar and result.twigs.is_empty()
+
   var walls = Walls()
   for wall in cellar.walls() {
     if not walls.can_add(wall) { panic("a cellar's walls can't overlap") }
@@ -73,7 +77,12 @@ pub fn Board.refusal(self, twig: Side) -> Refusal? {
   none
 }
 
-fn Board.has_peg(self, peg: Point) -> Bool { @fixed.any(side => side.from == peg) }
+fn Board.has_peg(self, peg: Point) -> Bool {
+  claim result == @cellar.has_peg(peg)
+
+  proof cellar.pegs_are_the_ends_of_walls(@cellar, peg)
+  @fixed.any(side => side.from == peg)
+}
 
 // Whether a wall leaves her no room to round the first corner of a side, or to reach its middle.
 fn crowds(wall: Side, side: Side) -> Bool {

@@ -7,7 +7,7 @@ pub type Kind = jar | crate | barrel | slat
 
 // Something that stands on the floor. The corners of a solid thing run clockwise. A slat is a thin
 // board on its edge, which has two ends and no inside.
-pub data Thing { kind: Kind, corners: List<Point> }
+pub data Thing { kind: Kind, corners: List<Point> } where corners.size >= 2
 
 pub data Cellar {
   name: Text,
@@ -50,10 +50,64 @@ fn ring(center: Point, count: Size, radius: F64, first_degrees: F64) -> List<Poi
 
 // The sides from each corner to the next, and from the last back to the first.
 pub fn outline(corners: [Point]) -> List<Side> {
+  claim every wall: Side { result.has(wall) == links(corners, true, wall) }
+
   List.filled_by(corners.size, i => Side { from: corners[i], to: corners[(i + 1) % corners.size] })
 }
 
+// Whether a wall runs from a corner to the next, or, in a closed shape, from the last to the first.
+pub spec fn links(corners: [Point], is_closed: Bool, wall: Side) -> Bool {
+  (any i in 0..corners.size - 1 { wall.from == corners[i] and wall.to == corners[i + 1] })
+    or (is_closed and corners.last() == wall.from and corners.first() == wall.to)
+}
+
+pub spec fn Cellar.has_wall(self, wall: Side) -> Bool {
+  links(@room, true, wall)
+    or any thing in @things { links(thing.corners, thing.kind != :slat, wall) }
+}
+
+pub spec fn Cellar.has_side(self, side: Side) -> Bool {
+  @has_wall(side) or @has_wall(side.flipped())
+}
+
+pub spec fn Cellar.has_peg(self, peg: Point) -> Bool {
+  @room.has(peg) or any thing in @things { thing.corners.has(peg) }
+}
+
+pub proof fn pegs_are_the_ends_of_walls(room: Cellar, peg: Point) {
+  claim room.has_peg(peg) == any side: Side { room.has_side(side) and side.from == peg }
+
+  corners_are_the_ends_of_links(room.room, true, peg)
+  prove every thing in room.things {
+    thing.corners.has(peg) == any wall: Side {
+      links(thing.corners, thing.kind != :slat, wall) and wall.ends_at(peg)
+    }
+  } by {
+    corners_are_the_ends_of_links(thing.corners, thing.kind != :slat, peg)
+  }
+
+  prove every wall: Side {
+    if room.has_wall(wall) { room.has_side(wall) and room.has_side(wall.flipped()) }
+  }
+}
+
+proof fn corners_are_the_ends_of_links(corners: [Point], is_closed: Bool, peg: Point) {
+  require is_closed or corners.size >= 2
+  claim corners.has(peg) == any wall: Side { links(corners, is_closed, wall) and wall.ends_at(peg) }
+
+  at = corners.find(peg) else return
+  wall = if at > 0 {
+    Side { from: corners[at - 1], to: peg }
+  } else {
+    Side { from: peg, to: corners.get(1) else peg }
+  }
+
+  prove links(corners, is_closed, wall)
+}
+
 pub fn Thing.walls(self) -> List<Side> {
+  claim every wall: Side { result.has(wall) == links(@corners, @kind != :slat, wall) }
+
   var walls = outline(@corners)
   if @kind == :slat { _ = walls.pop() }
   walls
@@ -71,6 +125,8 @@ pub fn Thing.center(self) -> Vector {
 pub fn Cellar.twig_count(self) -> Int { @answer.size }
 
 pub fn Cellar.walls(self) -> List<Side> {
+  claim every wall: Side { result.has(wall) == @has_wall(wall) }
+
   outline(@room) + @things.flat_map(thing => thing.walls())
 }
 
@@ -81,6 +137,8 @@ pub fn Cellar.number_of(self, crumb: Side) -> Int? {
 
 // The corners that a twig can be tied to.
 pub fn Cellar.pegs(self) -> List<Point> {
+  claim every peg: Point { result.has(peg) == @has_peg(peg) }
+
   var pegs = copy @room
   for thing in @things { pegs += thing.corners.filter(corner => not pegs.has(corner)) }
   pegs
