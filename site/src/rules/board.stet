@@ -2,7 +2,9 @@
 import ./cellar { Cellar }
 import ./geometry { Point, Side }
 import ./vector { Vector, beside, feeler_length, middle }
-import ./walls { Walls }
+import ./walls { Walls, overlap }
+
+part proofs/board
 
 // The longest gap that a twig can span.
 pub const reach = 34
@@ -39,6 +41,46 @@ pub type Board {
   claim every twig in @twigs { not @fixed.has(twig) and not @fixed.has(twig.flipped()) }
   claim every side: Side { @fixed.has(side) == @cellar.has_side(side) }
   claim @fixed.has(@cellar.home)
+  claim is_layout(@cellar, @twigs)
+
+// The rules for twigs, stated with no mention of the order that they're laid in.
+pub spec fn is_layout(room: Cellar, twigs: [Side]) -> Bool {
+  twigs.size <= room.twig_count()
+    and twigs.all_distinct(twig => twig)
+    and (every twig in twigs { suits(room, twig) })
+    and every a in twigs {
+      every b in twigs { a == b or are_clear(a, b) }
+    }
+}
+
+spec fn suits(room: Cellar, twig: Side) -> Bool {
+  room.has_peg(twig.from)
+    and room.has_peg(twig.to)
+    and twig.from != twig.to
+    and twig.length_squared() <= 34 * 34
+    and room.is_open_floor(middle(twig.as_wall()))
+    and every side: Side {
+      if room.has_side(side) { are_clear(twig, side) }
+    }
+}
+
+spec fn are_clear(a: Side, b: Side) -> Bool {
+  not a.crosses(b)
+    and leaves_room(a, b)
+    and leaves_room(a, b.flipped())
+    and leaves_room(b, a)
+    and leaves_room(b, a.flipped())
+}
+
+spec fn leaves_room(wall: Side, side: Side) -> Bool {
+  not overlap(wall, side) and not overlap(wall.flipped(), side) and not crowds(wall, side)
+}
+
+spec fn Board.allows(self, twig: Side) -> Bool {
+  @twigs.size < @cellar.twig_count()
+    and suits(@cellar, twig)
+    and every other in @twigs { are_clear(twig, other) }
+}
 
 pub fn Board.new(take cellar: Cellar) -> Board {
   claim result.cellar == cellar and result.twigs.is_empty()
@@ -55,13 +97,27 @@ pub fn Board.new(take cellar: Cellar) -> Board {
 
 // Any of the twigs that break a rule are left out.
 pub fn Board.with_twigs(take room: Cellar, twigs: [Side]) -> Board {
+  claim result.cellar == room
+  claim every twig in result.twigs { twigs.has(twig) }
+  claim if is_layout(room, twigs) { result.twigs == twigs }
+
   var laid = Board(room)
-  for twig in twigs { _ = laid.lay(twig) }
+  for at, twig in twigs {
+    invariant laid.cellar == old room
+    invariant every kept in laid.twigs { twigs.has(kept) }
+    invariant if is_layout(laid.cellar, twigs) { laid.twigs == twigs[..at] }
+
+    _ = laid.lay(twig)
+  }
+
   laid
 }
 
 // Why this twig can't be laid, or none if it can.
 pub fn Board.refusal(self, twig: Side) -> Refusal? {
+  claim (result is none) == @allows(twig)
+
+  proof clear_of_every_side(self, twig)
   if @twigs_left() == 0 { return :none_left }
   if not @has_peg(twig.from) or not @has_peg(twig.to) { return :not_on_pegs }
   if twig.length_squared() > reach * reach { return :too_long }
@@ -93,10 +149,12 @@ fn crowds(wall: Side, side: Side) -> Bool {
 
 // Lays the twig, or returns why it can't be laid.
 pub fn Board.lay(edit self, twig: Side) -> Refusal? {
+  claim (result is none) == (old self).allows(twig)
   claim if result is none { @twigs == old @twigs + [twig] } else { identical(self, old self) }
   claim @cellar == old @cellar and @fixed == old @fixed
 
   if @refusal(twig) is some(refusal) { return refusal }
+  prove every other in @twigs { are_clear(other, twig) }
   @walls.add(twig)
   @twigs.push(twig)
   none
@@ -119,6 +177,8 @@ pub fn Board.twigs_left(self) -> Int { @cellar.twig_count() - @twigs.size }
 
 // The pegs that a twig could be laid to from this one.
 pub fn Board.targets(self, from: Point) -> List<Point> {
+  claim every to: Point { result.has(to) == @allows(Side { from, to }) }
+
   @cellar.pegs().filter(to => @refusal(Side { from, to }) is none)
 }
 

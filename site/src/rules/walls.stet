@@ -9,7 +9,7 @@ pub type Walls { pub readonly sides: List<Side> }
     every b in @sides { a == b or not overlap(a, b) }
   }
 
-fn overlap(a: Side, b: Side) -> Bool { a.from == b.from and a.bearing() == b.bearing() }
+pub fn overlap(a: Side, b: Side) -> Bool { a.from == b.from and a.bearing() == b.bearing() }
 
 pub fn Walls.new() -> Walls { Walls { sides: [] } }
 
