@@ -183,7 +183,30 @@ pub fn Board.targets(self, from: Point) -> List<Point> {
 }
 
 // The circuit that passes her home.
-pub fn Board.route(self) -> List<Side> { @walls.circuit(@cellar.home) }
+pub fn Board.route(self) -> List<Side> {
+  claim never panics
+  claim terminates
+  claim @walls.is_circuit(result) and result[0] == @cellar.home
+
+  @walls.circuit(@cellar.home)
+}
+
+// A board's twigs can be laid again in any order, and each from either end. All are accepted, and
+// her route is the same.
+pub proof fn order_and_direction_are_ignored(played: Board, twigs: [Side]) {
+  require is_permutation(
+    twigs.map(twig => twig.as_wall()),
+    played.twigs.map(twig => twig.as_wall()),
+  )
+  claim if Board.with_twigs(played.cellar, twigs) returns again {
+    again.twigs == twigs and again.route() == played.route()
+  }
+
+  rearranged_layout(played.cellar, played.twigs, twigs)
+  if Board.with_twigs(played.cellar, twigs) returns again {
+    walls.same_walls_give_the_same_circuit(again.walls, played.walls, again.route(), played.route())
+  }
+}
 
 // A twig that merged two circuits is walked on both sides in one trip. One that split a circuit has
 // a side in each half.

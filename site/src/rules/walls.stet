@@ -66,15 +66,32 @@ proof fn routes_never_converge(walls: Walls, a: Side, b: Side) {
   claim if walls.next(a) == walls.next(b) { a == b }
 }
 
+// Each side leads to the one after it, the last leads to the first, and none comes twice.
+pub spec fn Walls.is_circuit(self, path: [Side]) -> Bool {
+  path.size > 0
+    and (every side in path { @sides.has(side) })
+    and (every i in 1..path.size { path[i] == @next(path[i - 1]) })
+    and @next(path[path.size - 1]) == path[0]
+    and path.all_distinct(side => side)
+}
+
+// A circuit depends on which walls there are, and not on the order that they were added in.
+pub proof fn same_walls_give_the_same_circuit(a: Walls, b: Walls, in_a: [Side], in_b: [Side]) {
+  require every side: Side { a.sides.has(side) == b.sides.has(side) }
+  require a.is_circuit(in_a) and b.is_circuit(in_b) and in_a[0] == in_b[0]
+  claim in_a == in_b
+
+  prove every side in a.sides { a.next(side) == b.next(side) }
+  prove every i in 0..min(in_a.size, in_b.size) { in_a[i] == in_b[i] }
+  prove in_a.size == in_b.size
+}
+
 // The sides that she walks, in order, from `start` until she's back there.
 pub fn Walls.circuit(self, start: Side) -> List<Side> {
   require @sides.has(start)
   claim terminates
   claim never panics
-  claim result.size > 0 and result[0] == start
-  claim every side in result { @sides.has(side) }
-  claim every i in 1..result.size { result[i] == @next(result[i - 1]) }
-  claim @next(result[result.size - 1]) == start
+  claim @is_circuit(result) and result[0] == start
 
   // She never lets go, and never walks a side twice.
   claim every i in 1..result.size { result[i].from == result[i - 1].to }

@@ -20,3 +20,51 @@ proof fn clear_of_every_side(played: Board, twig: Side) {
     clearance_ignores_direction(twig, side)
   }
 }
+
+proof fn suits_either_way(room: Cellar, twig: Side) {
+  require suits(room, twig)
+  claim suits(room, twig.flipped())
+
+  prove twig.flipped().as_wall() == twig.as_wall()
+  prove twig.flipped().length_squared() == twig.length_squared()
+  prove every side: Side { are_clear(twig, side) == are_clear(twig.flipped(), side) } by {
+    clearance_ignores_direction(twig, side)
+  }
+}
+
+proof fn rearranged_layout(room: Cellar, laid: [Side], twigs: [Side]) {
+  require is_layout(room, laid)
+  require is_permutation(twigs.map(twig => twig.as_wall()), laid.map(twig => twig.as_wall()))
+  claim is_layout(room, twigs)
+  claim every twig in twigs { laid.has(twig) or laid.has(twig.flipped()) }
+  claim every twig in laid { twigs.has(twig) or twigs.has(twig.flipped()) }
+
+  prove every twig in laid { not laid.has(twig.flipped()) }
+
+  rearranged_walls(laid, twigs)
+  rearranged_walls(twigs, laid)
+  prove every twig in laid { suits(room, twig.flipped()) } by { suits_either_way(room, twig) }
+  prove every a in twigs {
+    every b in twigs { a == b or are_clear(a, b) }
+  } by {
+    clearance_ignores_direction(a, b)
+    clearance_ignores_direction(a.flipped(), b)
+  }
+}
+
+spec fn has_no_wall_twice(twigs: [Side]) -> Bool {
+  every j in 0..twigs.size {
+    every i in 0..j { not twigs[i].is_same_wall(twigs[j]) }
+  }
+}
+
+proof fn rearranged_walls(laid: [Side], twigs: [Side]) {
+  require is_permutation(twigs.map(twig => twig.as_wall()), laid.map(twig => twig.as_wall()))
+  claim every twig in twigs { laid.has(twig) or laid.has(twig.flipped()) }
+  claim if has_no_wall_twice(laid) { has_no_wall_twice(twigs) }
+
+  (these, those) = (twigs.map(twig => twig.as_wall()), laid.map(twig => twig.as_wall()))
+  prove every i in 0..twigs.size { those.has(these[i]) }
+  permutation_distinct(these, those, wall => wall)
+  prove if has_no_wall_twice(laid) { those.all_distinct(wall => wall) }
+}
