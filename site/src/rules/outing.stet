@@ -3,11 +3,43 @@ import ./board { Board }
 import ./cellar { Cellar }
 import ./geometry { Side }
 
+part proofs/outing
+
 pub type Ending = fed | hungry | out_of_order | caught
 
 pub data Outing { walked: List<Side>, collected: List<Side>, ending: Ending }
 
-pub fn Outing.on(played: Board) -> Outing { Outing.along(played.route(), played.cellar) }
+pub fn Outing.on(played: Board) -> Outing {
+  spec room = played.cellar
+  claim result == Outing.along(played.route(), room)
+
+  // She sets out from home, and touches nothing but the cellar's walls and the player's twigs.
+  claim result.walked.first() == room.home
+  claim every side in result.walked { room.has_side(side) or played.has_twig(side) }
+
+  // She takes the next wall at each junction, walks no side twice, and gets home unless she's
+  // caught.
+  claim every i in 1..result.walked.size {
+    result.walked[i] == played.walls.next(result.walked[i - 1])
+  }
+
+  claim result.walked.all_distinct(side => side)
+  claim result.ending == :caught or played.walls.is_circuit(result.walked)
+
+  // No crumb is collected from afar, or twice.
+  claim every crumb in result.collected { room.crumbs.has(crumb) and result.walked.has(crumb) }
+  claim result.collected.all_distinct(crumb => crumb)
+
+  // She's fed just when she met no web and has eaten every crumb, as they're numbered if they are.
+  claim (result.ending == :fed)
+    == ((every web in room.webs { not result.walked.has(web) })
+      and (every crumb in room.crumbs { result.collected.has(crumb) })
+      and (not room.is_ordered or result.collected == room.crumbs))
+
+  route = played.route()
+  proof order_shows_in_what_is_collected(route, room.crumbs)
+  Outing.along(route, played.cellar)
+}
 
 fn Outing.along(route: [Side], room: Cellar) -> Outing {
   proved require route.all_distinct(side => side)
