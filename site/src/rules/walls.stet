@@ -1,6 +1,8 @@
 // How she follows walls. This file knows nothing of crumbs, and a twig is a wall like any other.
 import ./geometry { Side, full_turn }
 
+part proofs/walls
+
 pub type Walls { pub readonly sides: List<Side> }
   // Every wall has two sides.
   claim every side in @sides { @sides.has(side.flipped()) }
@@ -117,13 +119,52 @@ pub fn Walls.circuit(self, start: Side) -> List<Side> {
 
 // Every circuit that these walls make, whether or not she can reach it.
 pub fn Walls.circuits(self) -> List<List<Side>> {
+  claim every circuit in result { @is_circuit(circuit) }
+
+  // Each side is on exactly one of them.
+  claim every side in @sides {
+    any circuit in result { circuit.has(side) }
+  }
+
+  claim share_no_side(result)
+
   var found = List<List<Side>>(), seen = Set<Side>()
-  for start in @sides {
+  for at, start in @sides {
+    invariant every circuit in found { @is_circuit(circuit) }
+    invariant every side: Side {
+      seen.has(side) == any circuit in found { circuit.has(side) }
+    }
+
+    invariant every side in @sides[..at] { seen.has(side) }
+    invariant share_no_side(found)
+
     if seen.has(start) { continue }
     circuit = @circuit(start)
-    for side in circuit { seen.add(side) }
+    prove every other in found {
+      every side in circuit { not other.has(side) }
+    } by {
+      circuits_that_meet_are_one(self, circuit, other, side)
+    }
+
+    spec earlier = seen
+    for i, side in circuit {
+      invariant every other: Side {
+        seen.has(other) == (earlier.has(other) or circuit[..i].has(other))
+      }
+
+      seen.add(side)
+    }
+
     found.push(circuit)
   }
 
   found
+}
+
+spec fn share_no_side(paths: [List<Side>]) -> Bool {
+  every j in 0..paths.size {
+    every i in 0..j {
+      every side in paths[j] { not paths[i].has(side) }
+    }
+  }
 }
