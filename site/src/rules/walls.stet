@@ -63,7 +63,7 @@ pub fn Walls.next(self, arriving: Side) -> Side {
 }
 
 // Two sides never lead to the same one. This is why she can't be caught in a loop away from home.
-proof fn routes_never_converge(walls: Walls, a: Side, b: Side) {
+pub proof fn routes_never_converge(walls: Walls, a: Side, b: Side) {
   require walls.sides.has(a) and walls.sides.has(b)
   claim if walls.next(a) == walls.next(b) { a == b }
 }

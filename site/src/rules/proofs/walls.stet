@@ -1,6 +1,6 @@
 part of walls
 
-proof fn circuits_that_meet_are_one(walls: Walls, a: [Side], b: [Side], shared: Side) {
+pub proof fn circuits_that_meet_are_one(walls: Walls, a: [Side], b: [Side], shared: Side) {
   require walls.is_circuit(a) and walls.is_circuit(b)
   claim if a.has(shared) and b.has(shared) {
     every side in a { b.has(side) }
