@@ -218,6 +218,10 @@ pub fn Board.effect_of(self, twig: Side) -> Effect {
 
 // The outlines of the parts of the room that twigs have fenced off from her.
 pub fn Board.shut_away(self) -> List<List<Side>> {
+  claim every part in result {
+    @walls.is_circuit(part) and any side in part { @has_twig(side) }
+  }
+
   home = beside(@cellar.home)
   @walls.circuits().filter(circuit => {
     circuit.any(side => @has_twig(side))
