@@ -85,7 +85,7 @@ proof fn rounding_keeps_order(ahead1: Int, across1: Int, ahead2: Int, across2: I
   prove second * both <= quarter_turn * across2 * sum1 < (second + 1) * both
 }
 
-spec fn heads_south(line: Side) -> Bool { line.dy() > 0 or (line.dy() == 0 and line.dx() > 0) }
+pub spec fn heads_south(line: Side) -> Bool { line.dy() > 0 or (line.dy() == 0 and line.dx() > 0) }
 
 // Positive if `spot` is to the right of the side's line, negative to its left, and 0 on it.
 pub fn Side.lean(self, spot: Point) -> Int {
@@ -98,4 +98,15 @@ fn Side.straddles(self, line: Side) -> Bool {
 }
 
 // Whether two walls pass through each other. Walls that only touch don't cross.
-pub fn Side.crosses(self, other: Side) -> Bool { @straddles(other) and other.straddles(self) }
+pub fn Side.crosses(self, other: Side) -> Bool {
+  claim result == (is_met_partway(self, other) and is_met_partway(other, self))
+
+  @straddles(other) and other.straddles(self)
+}
+
+// Solves for where two lines meet, which is `along / whole` of the way from one end of `wall`.
+spec fn is_met_partway(wall: Side, line: Side) -> Bool {
+  whole = wall.dx() * line.dy() - wall.dy() * line.dx()
+  along = (line.from.x - wall.from.x) * line.dy() - (line.from.y - wall.from.y) * line.dx()
+  0 < along < whole or whole < along < 0
+}

@@ -4,8 +4,9 @@ import ./geometry { Side, full_turn }
 part proofs/walls
 
 pub type Walls { pub readonly sides: List<Side> }
-  // Every wall has two sides.
+  // Every wall has two sides, and some length.
   claim every side in @sides { @sides.has(side.flipped()) }
+  claim every side in @sides { side.from != side.to }
   // No two walls leave a junction in the same direction, so she never has to break a tie.
   claim every a in @sides {
     every b in @sides { a == b or not overlap(a, b) }
@@ -60,6 +61,29 @@ pub fn Walls.next(self, arriving: Side) -> Side {
   }
 
   first
+}
+
+// She walks to the left of a wall, so she takes the leftmost way. Any other would lead her through
+// a wall. This says so without bearings, so it would notice if they ran the wrong way.
+pub proof fn she_takes_the_leftmost_way(walls: Walls, arriving: Side, other: Side) {
+  require walls.sides.has(arriving) and walls.sides.has(other)
+  require other.from == arriving.to
+
+  spec taken = walls.next(arriving)
+
+  // She goes left if she can, or else straight on, or else right, and back only at a dead end.
+  claim way(arriving, taken) <= way(arriving, other)
+
+  // Of two ways to the left, or two to the right, she takes the one that's further left.
+  claim if way(arriving, taken) == way(arriving, other) { taken.lean(other.to) >= 0 }
+
+  sweeps_run_from_left_to_right(arriving, taken, other)
+}
+
+spec fn way(arriving: Side, leaving: Side) -> Int {
+  lean = arriving.lean(leaving.to)
+  is_onward = arriving.dx() * leaving.dx() + arriving.dy() * leaving.dy() > 0
+  if lean < 0 { 0 } else if lean > 0 { 2 } else if is_onward { 1 } else { 3 }
 }
 
 // Two sides never lead to the same one. This is why she can't be caught in a loop away from home.

@@ -21,3 +21,53 @@ proof fn circuits_are_closed(walls: Walls, path: [Side], side: Side) {
   at = path.find(side) else return
   if at + 1 < path.size { prove path[at + 1] == walls.next(side) }
 }
+
+spec fn cross(a: Side, b: Side) -> Int { a.dx() * b.dy() - a.dy() * b.dx() }
+spec fn dot(a: Side, b: Side) -> Int { a.dx() * b.dx() + a.dy() * b.dy() }
+
+proof fn parallels_head_alike(a: Side, b: Side) {
+  require a.from != a.to and b.from != b.to and cross(a, b) == 0
+  claim (dot(a, b) > 0) == (geometry.heads_south(a) == geometry.heads_south(b))
+}
+
+proof fn flipping_is_half_a_turn(a: Side) {
+  require a.from != a.to
+  claim a.flipped().bearing()
+    == a.bearing() + if geometry.heads_south(a) { full_turn / 2 } else { -full_turn / 2 }
+}
+
+// A direction is to the right of another if it's less than half a turn clockwise from it.
+proof fn bearings_give_the_hand(a: Side, b: Side) {
+  require a.from != a.to and b.from != b.to
+
+  spec swing = b.bearing() - a.bearing()
+  claim (cross(a, b) > 0) == (0 < swing < full_turn / 2 or swing < -full_turn / 2)
+  claim (cross(a, b) < 0) == (-full_turn / 2 < swing < 0 or swing > full_turn / 2)
+  claim if cross(a, b) == 0 { (dot(a, b) > 0) == (swing == 0) }
+
+  flipping_is_half_a_turn(a)
+  flipping_is_half_a_turn(b)
+  if cross(a, b) == 0 { parallels_head_alike(a, b) }
+  alike = if geometry.heads_south(a) == geometry.heads_south(b) { b } else { b.flipped() }
+  geometry.bearings_run_clockwise(a, alike)
+  geometry.bearings_run_clockwise(alike, a)
+  prove cross(a, b.flipped()) == -cross(a, b)
+  prove (a.bearing() < alike.bearing()) == (cross(a, alike) > 0)
+  prove (a.bearing() > alike.bearing()) == (cross(a, alike) < 0)
+}
+
+proof fn sweeps_run_from_left_to_right(arriving: Side, first: Side, second: Side) {
+  require first.from == arriving.to and second.from == arriving.to
+  require arriving.from != arriving.to and first.from != first.to and second.from != second.to
+  require sweep(arriving, first) <= sweep(arriving, second)
+  claim way(arriving, first) <= way(arriving, second)
+  claim if way(arriving, first) == way(arriving, second) { first.lean(second.to) >= 0 }
+
+  flipping_is_half_a_turn(arriving)
+  bearings_give_the_hand(arriving, first)
+  bearings_give_the_hand(arriving, second)
+  bearings_give_the_hand(first, second)
+  prove arriving.lean(first.to) == cross(arriving, first)
+  prove arriving.lean(second.to) == cross(arriving, second)
+  prove first.lean(second.to) == cross(first, second)
+}
