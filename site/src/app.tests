@@ -132,3 +132,14 @@ test "a web stops her, until two twigs shut it away" {
   expect detail(tab) == "That twig splits a circuit, and shuts part of the room away."
   expect tab.attribute(css(".shut-away"), "points") == "122,12 94,12 106,35"
 }
+
+test "each part that's shut away is shaded, as soon as its twig is aimed" {
+  tab = open_tab("/?cellar=12")
+  lay(tab, [side(0, 25, 22, 0)])
+  expect tab.attribute(css(".shut-away"), "points") == "0,0 0,25 22,0"
+  choose(tab, point(138, 0))
+  tab.focus("Peg at 160, 25")
+  expect tab.attribute(css(".shut-away + .shut-away"), "points") == "160,25 160,0 138,0"
+  tab.press("escape")
+  expect tab.count(css(".shut-away")) == 1
+}

@@ -34,6 +34,27 @@ test "twigs and wins outlast a reload, and a failed walk isn't a win" {
   expect tab.address() == "/?cellar=2" and tab.count(css(".twig")) == 0
 }
 
+test "a win keeps the twigs that won it, and outlasts them" {
+  tab = open_tab("/?cellar=1")
+  lay(tab, [side(115, 100, 114, 72)])
+  walk_to_the_end(tab)
+  tab.reload()
+  expect tab.count(css(".twig")) == 1
+  tab.click("Clear")
+  walk_to_the_end(tab)
+  tab.reload()
+  tab.click("Cellars")
+  expect tab.texts(css("a.solved .name")) == ["1. The jam jar"]
+}
+
+test "a twig that was taken away stays away after a reload" {
+  tab = open_tab("/")
+  lay(tab, [side(115, 100, 114, 72)])
+  each(tab.click("Undo"), tab.click("Clear"), tab.press_in(css(".twig"), "enter"))
+  tab.reload()
+  expect tab.is_visible("1 twig left")
+}
+
 test "leaving in the middle of a winning walk solves neither cellar, and Back returns" {
   tab = open_tab("/")
   lay(tab, [side(115, 100, 114, 72)])
@@ -70,6 +91,19 @@ test "two tabs keep each other's twigs" {
   first.reload()
   second.reload()
   expect first.count(css(".twig")) == 1 and second.count(css(".twig")) == 3
+}
+
+test "of two tabs in one cellar, the last to move keeps its twigs, and the other's win stays" {
+  (first, second) = (open_tab("/?cellar=1"), open_tab("/?cellar=1"))
+  lay(first, [side(115, 100, 114, 72)])
+  first.click("Let her walk")
+  lay(second, [side(92, 100, 102, 72)])
+  first.click("Skip to the end")
+  first.reload()
+  expect first.name_of(css(".twig")) == "Pick up the twig from 92, 100 to 102, 72"
+  second.click("Clear")
+  first.visit("/")
+  expect first.address() == "/?cellar=2"
 }
 
 test "a saved twig that breaks the rules is left out" {

@@ -17,6 +17,13 @@ fn Diary.visit_to(self, depth: Int) -> Visit {
 }
 
 fn Diary.write(edit self, take visit: Visit) {
+  claim @visit_to(visit.depth) == visit
+
+  // What's remembered of one cellar never disturbs another.
+  claim every depth: Int {
+    depth == visit.depth or @visit_to(depth) == (old self).visit_to(depth)
+  }
+
   @visits.retain(other => other.depth != visit.depth)
   @visits.push(visit)
 }
