@@ -1,4 +1,4 @@
-import ../cellars/stairs { cellar_at }
+import ../cellars/stairs { Depth, cellar_at }
 import ../rules/geometry { side }
 import ../rules/samples { board_with, two_crates }
 
@@ -22,10 +22,10 @@ test "she keeps a feeler's length from a slat as she rounds its ends" {
 }
 
 test "wherever twigs are allowed, her trail stays clear of every wall" (
-  depth: u8,
+  depth: Depth,
   choices: [(u8, u8); 10],
 ) {
-  var played = board_with(cellar_at(Int(depth) % 20 + 1), [])
+  var played = board_with(cellar_at(depth), [])
   for (start, end) in choices {
     route = played.route()
     from = route[Int(start) % route.size].from
