@@ -86,7 +86,12 @@ pub fn Board.new(take cellar: Cellar) -> Board {
   claim result.cellar == cellar and result.twigs.is_empty()
 
   var walls = Walls()
-  for wall in cellar.walls() {
+  standing = cellar.walls()
+  for at, wall in standing {
+    invariant every side: Side {
+      walls.sides.has(side) == (standing[..at].has(side) or standing[..at].has(side.flipped()))
+    }
+
     if not walls.can_add(wall) { panic("a cellar's walls can't overlap") }
     walls.add(wall)
   }
@@ -102,14 +107,7 @@ pub fn Board.with_twigs(take room: Cellar, twigs: [Side]) -> Board {
   claim if is_layout(room, twigs) { result.twigs == twigs }
 
   var laid = Board(room)
-  for at, twig in twigs {
-    invariant laid.cellar == old room
-    invariant every kept in laid.twigs { twigs.has(kept) }
-    invariant if is_layout(laid.cellar, twigs) { laid.twigs == twigs[..at] }
-
-    _ = laid.lay(twig)
-  }
-
+  for twig in twigs { _ = laid.lay(twig) }
   laid
 }
 

@@ -136,7 +136,8 @@ proof fn others_are_untouched(before: Walls, after: Walls, wall: Side, near: [Si
   prove every side in before.sides {
     near.has(side) or far.has(side) or before.next(side) == after.next(side)
   } by {
+    // Only the last side of each circuit leads onto the new wall.
     walls.routes_never_converge(after, side, near[near.size - 1])
-    walls.routes_never_converge(after, side, far[far.size - 1])
+    walls.routes_never_converge(after, side, far[far.size - 1])  // That's from its other end.
   }
 }

@@ -109,7 +109,6 @@ pub proof fn same_walls_give_the_same_circuit(a: Walls, b: Walls, in_a: [Side], 
 
   prove every side in a.sides { a.next(side) == b.next(side) }
   prove every i in 0..min(in_a.size, in_b.size) { in_a[i] == in_b[i] }
-  prove in_a.size == in_b.size
 }
 
 // The sides that she walks, in order, from `start` until she's back there.

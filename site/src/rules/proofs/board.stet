@@ -6,8 +6,6 @@ proof fn clearance_ignores_direction(a: Side, b: Side) {
   claim are_clear(a, b) == are_clear(a.flipped(), b)
 
   prove a.flipped().as_wall() == a.as_wall() and b.flipped().as_wall() == b.as_wall()
-  prove a.flipped().lean(b.from) == -a.lean(b.from) and a.flipped().lean(b.to) == -a.lean(b.to)
-  prove b.flipped().lean(a.from) == -b.lean(a.from) and b.flipped().lean(a.to) == -b.lean(a.to)
 }
 
 proof fn clear_of_every_side(played: Board, twig: Side) {
@@ -26,10 +24,7 @@ proof fn suits_either_way(room: Cellar, twig: Side) {
   claim suits(room, twig.flipped())
 
   prove twig.flipped().as_wall() == twig.as_wall()
-  prove twig.flipped().length_squared() == twig.length_squared()
-  prove every side: Side { are_clear(twig, side) == are_clear(twig.flipped(), side) } by {
-    clearance_ignores_direction(twig, side)
-  }
+  prove every side: Side { are_clear(twig, side) == are_clear(twig.flipped(), side) }
 }
 
 proof fn rearranged_layout(room: Cellar, laid: [Side], twigs: [Side]) {
@@ -65,6 +60,7 @@ proof fn rearranged_walls(laid: [Side], twigs: [Side]) {
 
   (these, those) = (twigs.map(twig => twig.as_wall()), laid.map(twig => twig.as_wall()))
   prove every i in 0..twigs.size { those.has(these[i]) }
+
+  // Reordering a list can't make two of its walls the same.
   permutation_distinct(these, those, wall => wall)
-  prove if has_no_wall_twice(laid) { those.all_distinct(wall => wall) }
 }

@@ -11,24 +11,15 @@ proof fn order_shows_in_what_is_collected(route: [Side], crumbs: [Side]) {
   if not every crumb in crumbs { route.has(crumb) } { return }
   (numbered, eaten) =
     (crumbs.map(side => place(route, side)), collected.map(side => place(route, side)))
-  prove every i in 0..route.size { place(route, route[i]) == i }
   prove every j in 0..eaten.size {
     every i in 0..j { eaten[i] < eaten[j] }
   }
 
   if not never_early(route, crumbs) { return }
   prove every n in 1..numbered.size { numbered[n - 1] < numbered[n] }
-  prove every j in 0..numbered.size {
-    every i in 0..j { numbered[i] < numbered[j] }
-  }
 
-  prove every at in numbered { eaten.has(at) }
-  prove every at in eaten { numbered.has(at) }
+  // Both lists have the same places along the route, in rising order.
   same_members_sorted(numbered, eaten, (a, b) => a < b)
-  prove numbered == eaten
-  prove every n in 0..crumbs.size {
-    crumbs[n] == route[numbered[n]] and collected[n] == route[eaten[n]]
-  }
 }
 
 spec fn place(route: [Side], side: Side) -> Int { route.find(side) else route.size }

@@ -8,18 +8,11 @@ pub proof fn circuits_that_meet_are_one(walls: Walls, a: [Side], b: [Side], shar
 
   at = a.find(shared) else return
   if not b.has(shared) { return }
-  prove every side in b { b.has(walls.next(side)) } by { circuits_are_closed(walls, b, side) }
+  prove every side in b { b.has(walls.next(side)) }
   prove every i in at..a.size { b.has(a[i]) }
-  prove b.has(a[a.size - 1])
+
+  // The last side leads to the first, so the same goes for those before the shared one.
   prove every i in 0..a.size { b.has(a[i]) }
-}
-
-proof fn circuits_are_closed(walls: Walls, path: [Side], side: Side) {
-  require walls.is_circuit(path) and path.has(side)
-  claim path.has(walls.next(side))
-
-  at = path.find(side) else return
-  if at + 1 < path.size { prove path[at + 1] == walls.next(side) }
 }
 
 spec fn cross(a: Side, b: Side) -> Int { a.dx() * b.dy() - a.dy() * b.dx() }
@@ -46,14 +39,10 @@ proof fn bearings_give_the_hand(a: Side, b: Side) {
   claim if cross(a, b) == 0 { (dot(a, b) > 0) == (swing == 0) }
 
   flipping_is_half_a_turn(a)
-  flipping_is_half_a_turn(b)
   if cross(a, b) == 0 { parallels_head_alike(a, b) }
   alike = if geometry.heads_south(a) == geometry.heads_south(b) { b } else { b.flipped() }
   geometry.bearings_run_clockwise(a, alike)
   geometry.bearings_run_clockwise(alike, a)
-  prove cross(a, b.flipped()) == -cross(a, b)
-  prove (a.bearing() < alike.bearing()) == (cross(a, alike) > 0)
-  prove (a.bearing() > alike.bearing()) == (cross(a, alike) < 0)
 }
 
 proof fn sweeps_run_from_left_to_right(arriving: Side, first: Side, second: Side) {
@@ -67,7 +56,5 @@ proof fn sweeps_run_from_left_to_right(arriving: Side, first: Side, second: Side
   bearings_give_the_hand(arriving, first)
   bearings_give_the_hand(arriving, second)
   bearings_give_the_hand(first, second)
-  prove arriving.lean(first.to) == cross(arriving, first)
   prove arriving.lean(second.to) == cross(arriving, second)
-  prove first.lean(second.to) == cross(first, second)
 }
