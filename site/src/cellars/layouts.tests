@@ -4,6 +4,7 @@ import ../rules/board { Board }
 import ../rules/geometry { Side }
 import ../rules/outing { Outing }
 import ../rules/samples { board_with, possible_twigs }
+import ../rules/vector { beside }
 import ./flooding { flood, is_filled, spot_of }
 import ./stairs { Depth, cellar_at, deepest }
 
@@ -35,6 +36,7 @@ fn expect_true_shading(played: Board) {
   room = played.cellar
   walls = room.walls() + played.twigs
   (open, parts) = (flood(room.home, walls), played.shut_away())
+  for part in parts { expect part.all(side => is_filled(part, beside(side))) }
   for cell in flood(room.home, room.walls()) {
     spot = spot_of(cell)
     is_shaded = parts.any(part => is_filled(part, spot))

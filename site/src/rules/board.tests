@@ -46,13 +46,28 @@ test "a twig can't cross a slat, touch its end, or leave too small a gap beside 
   }
 }
 
-// The tip at 105, 74 is exactly 6 from the twig, and floats put it just under from one end.
-test "a gap that's right on the limit is judged the same from either end of the twig" {
-  slats = [slat([(81, 68), (60, 68)]), slat([(111, 84), (130, 84)]), slat([(105, 74), (113, 59)])]
+const slanting = side(111, 84, 81, 68)
+
+// Two slats have pegs for the slanting twig, and a third points at it.
+fn with_tip_at(x: Int, y: Int) -> Board {
+  slats = [slat([(81, 68), (60, 68)]), slat([(111, 84), (130, 84)]), slat([(x, y), (113, 59)])]
   room = points([(0, 0), (0, 100), (160, 100), (160, 0)])
-  empty = Board(Cellar { ..two_crates(), room, home: side(0, 0, 0, 100), things: slats })
-  twig = side(111, 84, 81, 68)
-  expect empty.refusal(twig) == empty.refusal(twig.flipped())
+  Board(Cellar { ..two_crates(), room, home: side(0, 0, 0, 100), things: slats })
+}
+
+// This tip is exactly 6 from the twig, and floats put it just under from one end.
+test "a gap that's right on the limit is judged the same from either end of the twig" {
+  empty = with_tip_at(105, 74)
+  expect empty.refusal(slanting) == empty.refusal(slanting.flipped())
+}
+
+test "a twig has to pass 6 from a peg" {
+  (x, y) = (each(103..=109), each(70..=76))
+
+  // The twig is 34 long, so this is the gap in 34ths.
+  gap = 16 * (x - 81) - 30 * (y - 68)
+  if gap < 6 * 34 { expect with_tip_at(x, y).refusal(slanting) == :too_tight }
+  if gap > 6 * 34 { expect with_tip_at(x, y).refusal(slanting) is none }
 }
 
 test "a twig spans a gap of exactly 34, and no more" {
