@@ -20,7 +20,9 @@ It's written in Stet, whose pages are experimental. It has only been tried in Ch
 
 The brief leaves the rest open, and these are this page's choices.
 
-- Each cellar has a set number of twigs. A twig joins two pegs at most 34 apart, on a floor of up to 160 by 100. It can't cross anything, or leave a gap that's too narrow for her.
+- Each cellar has a set number of twigs. A twig joins two pegs at most 34 apart, on a floor of up to 160 by 100. It can't cross anything, or leave a gap that's too narrow for her. It makes no difference which twig is laid first, or from which end.
+- The floor that twigs have cut off from her is shaded, and no other.
+- A number always means the same cellar, which takes the same twigs, since twigs and wins are saved by it.
 - A web on a side that she walks stops her there, so it has to be shut away.
 - She eats a crumb even when it's out of turn, but then an ordered cellar isn't solved.
 - A cellar counts as solved once a winning walk has ended. None is locked, and hints cost nothing.
@@ -28,21 +30,32 @@ The brief leaves the rest open, and these are this page's choices.
 
 ## What's proved
 
-These hold for any walls and twigs. The claims are in site/src/rules.
+These hold for any cellar and any twigs, and are about the functions that the page calls. The claims are in site/src/rules, apart from the last, which is in play/progress.stet.
 
-- The wall that she takes starts where the last one ended, and no other comes sooner in turning order, or ties with it. The bearings that this order uses really do run clockwise.
-- Following the wall always brings her back to where she began, with no side walked twice.
-- Given a route, she walks all of it, or as far as its first web. She collects exactly the crumbs on the sides that she walked, in the order that she came to them.
-- A route wins exactly when it has every crumb, has no web, and keeps the order if the cellar asks for one.
-- The twigs on the floor never outnumber the cellar's allowance, outreach a twig, or cross a wall or each other. A refused twig changes nothing, and picking one up removes no other twig or wall.
+- A board's walls are just the twigs, and the lines from corner to corner of its cellar's room and things.
+- At a junction she takes the leftmost way, which is the next in turning order, and there's never a tie.
+- Her route starts at her home and always comes back there, with no side walked twice. Every side of every wall is on exactly one circuit.
+- She walks all of her route, or as far as its first web. She collects exactly the crumbs on the sides that she walked, each once, in the order that she came to them.
+- She wins exactly when she has met no web and eaten every crumb, as they're numbered if the cellar is ordered.
+- Each twig merges two circuits or splits one, the board says rightly which, and no other circuit changes.
+- A twig is accepted exactly when there's one left, it joins two pegs at most 34 apart, it doesn't cross or set off along a wall or a twig, and it passes the measurements of open floor and of gaps. The twigs on the floor always meet those rules, and the pegs that are offered are just those that would be accepted.
+- A refused twig changes nothing, and picking one up removes no other twig or wall.
+- A board's twigs can be laid again in any order, and each from either end. All are accepted, and her route is the same.
+- Writing one cellar's entry in the saved progress leaves every other cellar's as it was.
+
+The proofs stop at those functions' answers, and say nothing of what's drawn or stored. Only following the wall is proved always to end without a panic. The other claims cover the calls that return.
+
+## What's checked as it runs
+
+Opening a cellar panics if one of its walls has no length, two leave a corner in the same direction, or her home isn't on a wall. The tests open all 100.
 
 ## What's only tested
 
-- That turning order keeps the wall on her right and not her left, and what counts as two walls crossing.
-- That a cellar's things become the right walls, and that the route which is judged is the one through her home.
-- That each twig changes the number of circuits by one, in the way that the page says, and which parts are shaded as shut away.
-- That good twigs are accepted, and those that leave the floor or make too narrow a gap are refused.
+- The measurements, which use floats: what counts as open floor and as too narrow a gap, and where a jar's or a crate's corners fall. So is the reason that a refusal gives.
+- That her trail stays clear of every wall, and that a cellar's own walls don't cross.
+- Which parts are shaded. It's proved that each is a circuit with a twig on it. That they cover just the floor that she can't get to is compared with water poured at her door, for every cellar's answer and for random twigs. The shading would miss the floor outside a ring of islands round her home, so a test checks that no cellar allows one.
 - That each of the 100 cellars has an answer, which needs all of its twigs. A cellar may have other answers, and shorter ones.
+- That no cellar has changed, nor any twig or pair of twigs that it takes. cellars/pinned.txt has their fingerprints, and the page's own maps are compared with them too.
 - Everything on the page: the drawing, the words and counts, the mouse, keys and touch, Undo, hints and saving.
 
 No test listens to the chimes.
@@ -51,7 +64,7 @@ No test listens to the chimes.
 
 | In site/src | What it has |
 |-|-|
-| rules/ | Geometry, following walls, laying twigs and judging a walk, with no vars or views |
+| rules/ | Geometry, following walls, laying twigs and judging a walk, with no vars or views. rewiring.stet and proofs/ have only proofs |
 | cellars/ | The named cellars, and the generator of the deep ones |
 | drawing/ | The line that her body follows, and text for SVG |
 | play/ | The page's state: gestures, moves, the walk, saving and sound |
