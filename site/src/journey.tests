@@ -84,6 +84,26 @@ test "there's no cellar after the last" {
   expect headline(tab) == "Home, with every crumb!" and not tab.is_visible("Next cellar")
 }
 
+test "someone who has solved every cellar can still choose any of them" {
+  set_time_limit(120s)
+  tab = open_tab("/")
+  visits = List.filled_by(100, i => `{"is_solved":true,"depth":` + "{i + 1}" + `}`)
+  tab.store(:local, "one-feeler", `{"visits":[` + visits.join(",") + `]}`)
+  tab.visit("/")
+  tab.click("Cellars")
+  expect tab.count(css("a.solved")) == 100
+}
+
+test "a cellar that was reached by its address stays in the list once it has twigs or a win" {
+  tab = open_tab("/?cellar=15")
+  lay(tab, cellar_at(15).answer)
+  is_won = each(false, true)
+  if is_won { walk_to_the_end(tab) }
+  tab.visit("/?cellar=1")
+  tab.click("Cellars")
+  expect tab.count(css("dialog a")) == if is_won { 16 } else { 15 }
+}
+
 test "two tabs keep each other's twigs" {
   (first, second) = (open_tab("/?cellar=1"), open_tab("/?cellar=2"))
   lay(first, cellar_at(1).answer)
