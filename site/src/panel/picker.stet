@@ -1,7 +1,6 @@
 // A dialog with a small map of each cellar.
 import icons { Icon }
 import widgets/dialog
-import ../cellars/named
 import ../cellars/stairs { Depth, cellar_at }
 import ../drawing/svg
 import ../play/game
@@ -9,8 +8,7 @@ import ../play/progress
 import ../rules/vector { beside }
 
 pub view Picker(on.close) {
-  // The deep cellars appear one at a time, as they're reached.
-  last = max(game.depth, progress.first_unsolved(from: named.all.size + 1))
+  last = progress.last_listed(game.depth)
 
   <dialog.Dialog class="picker" aria-label="Choose a cellar" on.close={on.close()}>
     <header>

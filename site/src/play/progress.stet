@@ -1,6 +1,7 @@
 // What the browser remembers: which cellars are solved, and the twigs that were left in each.
 import json { Json }
 import storage
+import ../cellars/named
 import ../cellars/stairs { Depth, deepest }
 import ../rules/geometry { Side }
 
@@ -28,15 +29,42 @@ fn Diary.write(edit self, take visit: Visit) {
   @visits.push(visit)
 }
 
+// The list of cellars goes down to this one, so the deep ones appear as they're reached.
+fn Diary.last_listed(self, current: Depth) -> Depth {
+  // No cellar that the player has come to drops off the list, and it goes no further than those.
+  claim every depth in 1..=deepest {
+    if @has_reached(depth, current) { depth <= result }
+  }
+
+  claim @has_reached(result, current)
+
+  for depth in named.all.size + 1..=deepest {
+    if not @visit_to(depth).is_solved { return max(current, depth) }
+  }
+
+  max(current, named.all.size + 1)
+}
+
+// The named cellars and the first deep one count from the start.
+spec fn Diary.has_reached(self, depth: Int, current: Depth) -> Bool {
+  visit = @visit_to(depth)
+  depth <= named.all.size + 1
+    or depth == current
+    or visit.is_solved
+    or not visit.twigs.is_empty()
+    or @visit_to(depth - 1).is_solved
+}
+
 pub fn is_solved(depth: Int) -> Bool { @diary.value.visit_to(depth).is_solved }
 pub fn twigs_in(depth: Int) -> List<Side> { @diary.value.visit_to(depth).twigs }
+pub fn last_listed(current: Depth) -> Depth { @diary.value.last_listed(current) }
 
-pub fn first_unsolved(from: Depth = 1) -> Depth {
-  for depth in from..=deepest {
+pub fn first_unsolved() -> Depth {
+  for depth in 1..=deepest {
     if not is_solved(depth) { return depth }
   }
 
-  from
+  1
 }
 
 pub fn save_twigs(depth: Int, twigs: [Side]) {
