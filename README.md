@@ -26,11 +26,12 @@ The brief leaves the rest open, and these are this page's choices.
 - A web on a side that she walks stops her there, so it has to be shut away.
 - She eats a crumb even when it's out of turn, but then an ordered cellar isn't solved.
 - A cellar counts as solved once a winning walk has ended. None is locked, and hints cost nothing.
+- The list of cellars starts with the first 13. It grows to take in the one that's open, any that has twigs or a win, and the one after a win.
 - Undo goes back to when the cellar was opened. If two tabs play one cellar, the twigs of the last to move are saved.
 
 ## What's proved
 
-These hold for any cellar and any twigs, and are about the functions that the page calls. The claims are in site/src/rules, apart from the last, which is in play/progress.stet.
+These hold for any cellar and any twigs, and are about the functions that the page calls. The claims are in site/src/rules, apart from the last two, which are in play/progress.stet.
 
 - A board's walls are just the twigs, and the lines from corner to corner of its cellar's room and things.
 - At a junction she takes the leftmost way, which is the next in turning order, and there's never a tie.
@@ -42,6 +43,7 @@ These hold for any cellar and any twigs, and are about the functions that the pa
 - A refused twig changes nothing, and picking one up removes no other twig or wall.
 - A board's twigs can be laid again in any order, and each from either end. All are accepted, and her route is the same.
 - Writing one cellar's entry in the saved progress leaves every other cellar's as it was.
+- The list of cellars goes down to the deepest one that you've reached, and no further.
 
 The proofs stop at those functions' answers, and say nothing of what's drawn or stored. Only following the wall is proved always to end without a panic. The other claims cover the calls that return.
 

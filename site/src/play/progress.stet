@@ -38,11 +38,14 @@ fn Diary.last_listed(self, current: Depth) -> Depth {
 
   claim @has_reached(result, current)
 
-  for depth in named.all.size + 1..=deepest {
-    if not @visit_to(depth).is_solved { return max(current, depth) }
+  least = max(current, named.all.size + 1)
+  for depth in reverse least..=deepest {
+    visit = @visit_to(depth)
+    if visit.is_solved { return min(depth + 1, deepest) }
+    if not visit.twigs.is_empty() { return depth }
   }
 
-  max(current, named.all.size + 1)
+  least
 }
 
 // The named cellars and the first deep one count from the start.
