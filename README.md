@@ -27,7 +27,8 @@ The brief leaves the rest open, and these are this page's choices.
 - She eats a crumb even when it's out of turn, but then an ordered cellar isn't solved.
 - A cellar counts as solved once a winning walk has ended. None is locked, and hints cost nothing.
 - The list of cellars starts with the first 13. It grows to take in the one that's open, any that has twigs or a win, and the one after a win.
-- Undo goes back to when the cellar was opened. If two tabs play one cellar, the twigs of the last to move are saved.
+- Undo goes back to when the cellar was opened, by up to 1,000 moves.
+- Two tabs that play one cellar show the same twigs, and Undo in either takes back the latest change.
 
 ## What's proved
 

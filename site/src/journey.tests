@@ -113,19 +113,6 @@ test "two tabs keep each other's twigs" {
   expect first.count(css(".twig")) == 1 and second.count(css(".twig")) == 3
 }
 
-test "of two tabs in one cellar, the last to move keeps its twigs, and the other's win stays" {
-  (first, second) = (open_tab("/?cellar=1"), open_tab("/?cellar=1"))
-  lay(first, [side(115, 100, 114, 72)])
-  first.click("Let her walk")
-  lay(second, [side(92, 100, 102, 72)])
-  first.click("Skip to the end")
-  first.reload()
-  expect first.name_of(css(".twig")) == "Pick up the twig from 92, 100 to 102, 72"
-  second.click("Clear")
-  first.visit("/")
-  expect first.address() == "/?cellar=2"
-}
-
 test "a saved twig that breaks the rules is left out" {
   tab = open_tab("/")
   too_long = `{"from":{"x":0,"y":0},"to":{"x":114,"y":72}}`

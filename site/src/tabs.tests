@@ -1,8 +1,9 @@
 // Page tests of one cellar that's open in two tabs.
+import random
 import test_tabs { BrowserTab, css, open_tab }
 import ./cellars/stairs { cellar_at }
-import ./playing { lay }
-import ./rules/geometry { Side }
+import ./playing { detail, lay }
+import ./rules/geometry { Side, side }
 
 with test_tabs
 
@@ -29,9 +30,72 @@ test "Undo and then Redo don't erase the twigs that were laid in another tab" {
   expect first.count(css(".twig")) == 6
 }
 
-type Player = Int where 0 <= it < 2
-type TwigNumber = Int where 0 <= it < 3
-type Step = lay_or_pick_up(TwigNumber) | clear | undo | redo | reload
+const to_jar = side(115, 100, 114, 72)
+const other_way = side(92, 100, 102, 72)
+
+// Another tab saves a twig in the first cellar, and this one isn't told, as when it's frozen.
+fn lay_unheard(tab: BrowserTab) {
+  twig = `{"from":{"x":92,"y":100},"to":{"x":102,"y":72}}`
+  tab.store(
+    :local,
+    "one-feeler",
+    `{"visits":[{"depth":1,"twigs":[` + twig + `]}]}`,
+    is_heard: false,
+  )
+}
+
+test "a win doesn't erase another tab's twigs, and that tab's Clear doesn't erase the win" {
+  first = open_tab("/?cellar=1")
+  lay(first, [to_jar])
+  first.click("Let her walk")
+  lay_unheard(first)
+  first.click("Skip to the end")
+  first.reload()
+  expect first.name_of(css(".twig")) == label(other_way)
+  open_tab("/?cellar=1").click("Clear")
+  first.visit("/")
+  expect first.address() == "/?cellar=2"
+}
+
+test "a tab that missed a move catches up when it's shown" {
+  tab = open_tab("/?cellar=1")
+  tab.hide()
+  lay_unheard(tab)
+  tab.show()
+  expect tab.name_of(css(".twig")) == label(other_way)
+}
+
+test "a move in another tab calls her home, unless it's in another cellar" {
+  (first, second) = (open_tab("/?cellar=1"), open_tab("/?cellar=2"))
+  lay(first, [to_jar])
+  first.click("Let her walk")
+  lay(second, cellar_at(2).answer)
+  expect first.is_visible("Skip to the end")
+  second.visit("/?cellar=1")
+  second.click("Clear")
+  expect detail(first) == "The twigs were moved in another tab."
+    and first.is_visible("Let her walk")
+}
+
+test "twigs that couldn't be saved stay on the floor when the player comes back to the tab" {
+  tab = open_tab("/?cellar=1")
+  if each(false, true) {
+    lay(tab, [other_way])
+    tab.click("Clear")
+  }
+
+  tab.set_storage_full(true)
+  lay(tab, [to_jar])
+  tab.hide()
+  tab.show()
+  expect tab.name_of(css(".twig")) == label(to_jar)
+}
+
+type Step = lay_or_pick_up(Int) | clear | undo | redo | reload
+
+const steps: List<Step> = [
+  :lay_or_pick_up(0), :lay_or_pick_up(1), :lay_or_pick_up(2), :clear, :undo, :undo, :redo, :reload,
+]
 
 // The floors that one tab's Undo and Redo lead to.
 data Memory { past: List<List<Side>> = [], future: List<List<Side>> = [] }
@@ -84,13 +148,13 @@ fn take_step(tab: BrowserTab, step: Step, floor: List<Side>, edit memory: Memory
   }
 }
 
-test "two tabs play on one floor, and Undo in either takes back just the latest change" (
-  steps: [(Player, Step); 10],
-) {
+test "two tabs play on one floor, and Undo in either takes back just the latest change" {
   set_time_limit(120s)
   tabs = [open_tab("/?cellar=2"), open_tab("/?cellar=2")]
   var floor = List<Side>(), memories = [Memory {}, Memory {}]
-  for (player, step) in steps {
+  var rng = random.new(each(0..4))
+  for _ in 0..40 {
+    (player, step) = (rng.below(2), steps[rng.below(steps.size)])
     after = take_step(tabs[player], step, floor, edit memories[player])
     if after != floor { memories[1 - player].record(floor) }
     floor = after

@@ -59,6 +59,20 @@ task follow_address {
   @hints.clear()
 }
 
+live saved_twigs = progress.twigs_in(@depth)
+
+// Each move saves all the twigs, so a tab that fell behind would erase what another had laid.
+// Catching up is a step that Undo can take back.
+task follow_other_tabs {
+  restart on @saved_twigs
+
+  saved = Board.with_twigs(@played.cellar, @saved_twigs)
+  if saved.twigs == @played.twigs { return }
+  @history.record(@played)
+  @played = saved
+  start_afresh("The twigs were moved in another tab.")
+}
+
 task record_win {
   run while walk.is_won
 

@@ -13,6 +13,14 @@ Diary is Json
 
 live diary = storage.slot("one-feeler", Diary {})
 
+// A tab that's frozen, or kept for the Back button, doesn't hear of what other tabs save.
+task catch_up {
+  loop {
+    await Window.wait_for(["visibilitychange"])
+    @diary.read_again()
+  }
+}
+
 fn Diary.visit_to(self, depth: Int) -> Visit {
   @visits.first_where(visit => visit.depth == depth) else Visit { depth }
 }
