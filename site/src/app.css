@@ -24,10 +24,21 @@ main {
   main { grid-template-areas: "stage controls" "intro intro"; }
 }
 
-@media (orientation: portrait) {
-  .page { max-width: 40rem; gap: 0.2rem; align-content: start; padding: 0.4rem 0.75rem; }
+/* There's no room for the controls beside the cellar, so they go below it. */
+@media (orientation: portrait), (max-width: 41rem) {
+  .page {
+    max-width: max(20rem, (100dvh - 3.6rem) * 176 / 116 + 1.5rem);
+    gap: 0.2rem;
+    align-content: start;
+    padding: 0.4rem 0.75rem;
+  }
   header { gap: 0; }
   h1 { font-size: 1.2rem; }
   .label { display: none; }
-  main { grid-template: "intro" "stage" "controls" / minmax(0, 1fr); gap: 0.4rem; }
+  main { grid-template: "stage" "controls" "intro" / minmax(0, 1fr); gap: 0.4rem; }
+}
+
+@media (orientation: portrait) {
+  .page { max-width: 40rem; }
+  main { grid-template-areas: "intro" "stage" "controls"; }
 }
