@@ -1,5 +1,9 @@
 // Page tests of keys that are held down until they repeat.
 import test_tabs { BrowserTab, css, open_tab }
+import ./cellars/stairs { cellar_at }
+import ./play/commands { Command }
+import ./playing { choose, lay }
+import ./rules/geometry { point }
 
 with test_tabs
 
@@ -20,4 +24,36 @@ test "a long press of H gives one hint, and not the whole answer" {
   tab = open_tab("/?cellar=12")
   hold(tab, "h", 5)
   expect tab.count(css(".hint")) == 1
+}
+
+// What the page shows after a key is pressed on a control, in a cellar that's partly played.
+fn after_press(control: Str, key: Str, repeats: Int) -> Text {
+  tab = open_tab("/?cellar=2", browser: "held for {repeats}")
+  lay(tab, cellar_at(2).answer[..1])
+  choose(tab, point(44, 44))
+  tab.focus(control)
+  hold(tab, key, repeats)
+  tab.screen()
+}
+
+test "a long press on any control does just what a short one does" {
+  control = each("Peg at 44, 44", "Peg at 65, 56", css(".twig"), "Hint", "Let her walk")
+  key = each("enter", "space")
+  expect after_press(control, key, 1) == after_press(control, key, 0)
+}
+
+test "a long press of a shortcut does just what a short one does, unless it's Undo or Redo" {
+  command = each(Command.all.filter(it => it is not :undo | :redo))
+  expect after_press("Cellars", command.keys, 1) == after_press("Cellars", command.keys, 0)
+}
+
+test "Undo and Redo go on for as long as their keys are held" {
+  tab = open_tab("/?cellar=2")
+  lay(tab, cellar_at(2).answer)
+  tab.key_down("ctrl")
+  hold(tab, "z", 2)
+  expect tab.is_visible("3 twigs left")
+  tab.key_down("shift")
+  hold(tab, "z", 1)
+  expect tab.is_visible("1 twig left")
 }
