@@ -15,7 +15,8 @@ var listener = shortcuts.Listener()
 
 fn press_key(event: KeyEvent) {
   if event.key == "Escape" { game.let_go() }
-  if @listener.press(event, commands.keyed) is some(command) { commands.run(command) }
+  command = @listener.press(event, commands.keyed) else return
+  if not event.repeat or command is :undo | :redo { commands.run(command) }
 }
 
 view Page() {

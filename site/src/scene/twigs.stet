@@ -52,8 +52,8 @@ pub view Pegs() {
       aria-label="Peg at {place_name(peg)}"
       aria-pressed={is_held}
       on.focus={game.point_at(Vector.of(peg))}
-      on.keydown.enter={game.choose(peg)}
-      on.keydown.space.prevent={game.choose(peg)}
+      on.keydown.enter={if not event.repeat { game.choose(peg) }}
+      on.keydown.space.prevent={if not event.repeat { game.choose(peg) }}
     >
       <circle class="halo" r="2.8"/>
       <circle class="head" r="1.15"/>
