@@ -11,6 +11,13 @@ Drag between two pegs to lay a twig, or tap each in turn, and tap a twig to pick
 
 It's written in Stet, whose pages are experimental. It has only been tried in Chromium.
 
+## Questions for the owner
+
+- Should Undo outlast a visit? Clear is one key and doesn't ask, so after a reload or a change of cellar those twigs are gone. A win stays.
+- Should Tab stop at the pegs that a twig can't go to? It skips them, which saves dozens of presses, but only a mouse or a finger can find out why one is refused.
+- Should the page say when its saved progress can't be read? It starts afresh without a word, and keeps the old text under the key `one-feeler.unread`.
+- Will there ever be a cellar where twigs can close a ring of islands round her home? The floor outside the ring wouldn't be shaded. None of the 100 allows one.
+
 ## The rules
 
 - At every junction she takes the next wall in turning order, with no randomness.
@@ -44,7 +51,7 @@ These hold for any cellar and any twigs, and are about the functions that the pa
 - A refused twig changes nothing, and picking one up removes no other twig or wall.
 - A board's twigs can be laid again in any order, and each from either end. All are accepted, and her route is the same.
 - Writing one cellar's entry in the saved progress leaves every other cellar's as it was.
-- The list of cellars goes down to the deepest one that you've reached, and no further.
+- The list of cellars goes down to the deepest one that it has to take in, by the rule above, and no further.
 
 The proofs stop at those functions' answers, and say nothing of what's drawn or stored. Only following the wall is proved always to end without a panic. The other claims cover the calls that return.
 
@@ -59,7 +66,7 @@ Opening a cellar panics if one of its walls has no length, two leave a corner in
 - Which parts are shaded. It's proved that each is a circuit with a twig on it. That they cover just the floor that she can't get to is compared with water poured at her door, for every cellar's answer and for random twigs. The shading would miss the floor outside a ring of islands round her home, so a test checks that no cellar allows one.
 - That each of the 100 cellars has an answer, which needs all of its twigs. A cellar may have other answers, and shorter ones.
 - That no cellar has changed, nor any twig or pair of twigs that it takes. cellars/pinned.txt has their fingerprints, and the page's own maps are compared with them too.
-- Everything on the page: the drawing, the words and counts, the mouse, keys and touch, Undo, hints and saving.
+- Everything on the page: the drawing and its layout, the words and counts, the mouse, keys and touch, Undo, hints, saving and keeping two tabs in step.
 
 No test listens to the chimes.
 
