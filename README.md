@@ -11,13 +11,6 @@ Drag between two pegs to lay a twig, or tap each in turn, and tap a twig to pick
 
 It's written in Stet, whose pages are experimental. It has only been tried in Chromium.
 
-## Questions for the owner
-
-- Should Undo outlast a visit? Clear is one key and doesn't ask, so after a reload or a change of cellar those twigs are gone. A win stays.
-- Should Tab stop at the pegs that a twig can't go to? It skips them, which saves dozens of presses, but only a mouse or a finger can find out why one is refused.
-- Should the page say when its saved progress can't be read? It starts afresh without a word, and keeps the old text under the key `one-feeler.unread`.
-- Will there ever be a cellar where twigs can close a ring of islands round her home? The floor outside the ring wouldn't be shaded. None of the 100 allows one.
-
 ## The rules
 
 - At every junction she takes the next wall in turning order, with no randomness.
@@ -28,14 +21,27 @@ It's written in Stet, whose pages are experimental. It has only been tried in Ch
 The brief leaves the rest open, and these are this page's choices.
 
 - Each cellar has a set number of twigs. A twig joins two pegs at most 34 apart, on a floor of up to 160 by 100. It can't cross anything, or leave a gap that's too narrow for her. It makes no difference which twig is laid first, or from which end.
-- The floor that twigs have cut off from her is shaded, and no other.
+- Tab skips the pegs that a twig can't go to.
+- The floor that twigs have cut off from her is shaded, and no other. No cellar may allow a ring of islands round her home, since the floor outside it wouldn't be shaded.
 - A number always means the same cellar, which takes the same twigs, since twigs and wins are saved by it.
 - A web on a side that she walks stops her there, so it has to be shut away.
 - She eats a crumb even when it's out of turn, but then an ordered cellar isn't solved.
+- The forecast follows her whole route from home, past any web. In an ordered cellar, it names the first crumb whose next crumb has a lower number. It shows all the crumbs, no web and nothing out of order exactly when her walk would win.
 - A cellar counts as solved once a winning walk has ended. None is locked, and hints cost nothing.
 - The list of cellars starts with the first 13. It grows to take in the one that's open, any that has twigs or a win, and the one after a win.
-- Undo goes back to when the cellar was opened, by up to 1,000 moves.
+- Undo goes back to when the cellar was opened, by up to 1,000 moves. It doesn't outlast a visit.
 - Two tabs that play one cellar show the same twigs, and Undo in either takes back the latest change.
+- Saved progress that can't be read starts afresh, and its text is kept under the key `one-feeler.unread`.
+
+### Hints
+
+An answer is any set of twigs that the cellar accepts and that wins. A move lays or picks up one twig. Hints lead to a nearest answer, which is one that's the fewest moves from the twigs on the floor.
+
+- The first press says that the twigs win, or how many have to go and how many to lay. If any has to go, the second press marks one with a cross. Otherwise it rings a peg of a twig to lay, and the third shows that twig as a blue line.
+- Once a twig is marked or shown, the button reads **Do it**, and makes that move as if by hand. Asking for a hint never changes the twigs.
+- From any twigs in any cellar, following the hints wins in the fewest moves possible, and no hinted move is refused.
+- Any change of the twigs, in any tab, starts the hints again, as does another cellar or a reload. Holding a peg, a refused twig or a walk doesn't. A hint stops a walk, and a held key is one press.
+- No press takes more than a second.
 
 ## What's proved
 
