@@ -1,6 +1,7 @@
 // What the page says about moves and outings.
 import ../rules/board { Board, Effect, Refusal }
 import ../rules/cellar { Cellar }
+import ../rules/forecast { Forecast }
 import ../rules/outing { Ending, Outing }
 
 pub table refused(refusal: Refusal) -> Str {
@@ -19,12 +20,12 @@ pub table laid(effect: Effect) -> Str {
 }
 
 pub fn forecast(played: Board) -> Text {
-  (route, room) = (played.route(), played.cellar)
-  passed = room.crumbs.count(crumb => route.has(crumb))
-  webs = room.webs.count(web => route.has(web))
-  share = if passed == room.crumbs.size { "all" } else { "{passed} of" }
+  Forecast { crumbs, webs, slip } = Forecast.of(played)
+  total = played.cellar.crumbs.size
+  share = if crumbs == total { "all" } else { "{crumbs} of" }
   danger = if webs == 0 { "" } else { ", and {webs.with_noun("web", "webs")}" }
-  "Her route passes {share} {room.crumbs.size} crumbs{danger}."
+  order = slip.map(it => " Crumb {it.early} comes before crumb {it.late}.") else ""
+  "Her route passes {share} {total} crumbs{danger}.{order}"
 }
 
 pub table verdict(ending: Ending) -> Str {
