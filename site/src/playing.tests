@@ -5,9 +5,11 @@ import ./rules/geometry { Point, Side, side }
 // Twigs that win nothing, in cellars 7, 12, 57 and 12.
 pub const one_astray = [side(122, 88, 110, 65), side(38, 88, 48, 58)]
 pub const half_done = [side(43, 82, 68, 100), side(95, 54, 118, 41), side(137, 34, 160, 25)]
+
 pub const deep_and_astray = [
   side(22, 100, 30, 87), side(106, 26, 124, 24), side(122, 55, 124, 36), side(144, 24, 160, 25),
 ]
+
 pub const all_astray = [
   side(36, 18, 45, 0), side(48, 63, 65, 54), side(95, 54, 118, 66), side(115, 100, 128, 84),
   side(130, 15, 138, 0), side(130, 15, 160, 25),

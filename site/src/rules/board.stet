@@ -145,6 +145,21 @@ fn crowds(wall: Side, side: Side) -> Bool {
   not line.ends_at(side.from) and Vector.of(side.from).distance_to_wall(line) < 2.0 * feeler_length
 }
 
+// Whether two twigs can't be on the floor together, whatever else is there.
+pub fn clash(a: Side, b: Side) -> Bool {
+  claim result == not are_clear(a, b)
+
+  a.crosses(b)
+    or hems_in(a, b)
+    or hems_in(a, b.flipped())
+    or hems_in(b, a)
+    or hems_in(b, a.flipped())
+}
+
+fn hems_in(wall: Side, side: Side) -> Bool {
+  overlap(wall, side) or overlap(wall.flipped(), side) or crowds(wall, side)
+}
+
 // Lays the twig, or returns why it can't be laid.
 pub fn Board.lay(edit self, twig: Side) -> Refusal? {
   claim (result is none) == (old self).allows(twig)
