@@ -9,7 +9,7 @@ import ./flooding { flood, is_filled, spot_of }
 import ./stairs { Depth, cellar_at, deepest }
 
 // Lays twigs until there are none left.
-fn scatter(edit played: Board, edit rng: Rng) {
+pub fn scatter(edit played: Board, edit rng: Rng) {
   var twigs = possible_twigs(played)
   rng.shuffle(edit twigs)
   for twig in twigs {

@@ -2,10 +2,10 @@
 import router
 import extra/undo
 import ../cellars/stairs { Depth, cellar_at }
-import ../rules/board { Board }
+import ../rules/board { Board, Move }
 import ../rules/geometry { Point, Side }
 import ../rules/vector { Vector }
-import ./hand { Hand, Move }
+import ./hand { Hand }
 import ./progress
 import ./walk
 import ./words

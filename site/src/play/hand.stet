@@ -1,14 +1,12 @@
 // Turns presses and releases into moves. A twig is laid by dragging from one peg to another, or by
 // tapping each in turn, and it's picked up by tapping it.
-import ../rules/board { Board }
+import ../rules/board { Board, Move }
 import ../rules/geometry { Point, Side }
 import ../rules/vector { Vector, middle }
 
 const peg_range = 7.0
 const twig_range = 4.0
 const shortest_drag = 4.0
-
-pub type Move = lay(Side) | pick_up(Side)
 
 data Press { pointer: Int, origin: Vector, is_drag: Bool = false }
 

@@ -9,6 +9,8 @@ part proofs/board
 // The longest gap that a twig can span.
 pub const reach = 34
 
+pub type Move = lay(Side) | pick_up(Side)
+
 pub type Refusal =
   | none_left
   | not_on_pegs
