@@ -2,7 +2,7 @@
 import test_tabs { BrowserTab, css, open_tab }
 import ./cellars/stairs { cellar_at }
 import ./play/commands { Command }
-import ./playing { choose, lay }
+import ./playing { choose, detail, lay }
 import ./rules/geometry { point }
 
 with test_tabs
@@ -23,7 +23,7 @@ test "a long press of Enter takes hold of a peg, and keeps it" {
 test "a long press of H gives one hint, and not the whole answer" {
   tab = open_tab("/?cellar=12")
   hold(tab, "h", 5)
-  expect tab.count(css(".hint")) == 1
+  expect detail(tab) == "Lay 6 twigs." and tab.count(css(".hint")) == 0
 }
 
 // What the page shows after a key is pressed on a control, in a cellar that's partly played.

@@ -1,4 +1,4 @@
-// Page tests of Undo, Clear, hints and the keys.
+// Page tests of Undo, Clear and the keys.
 import test_tabs { css, open_tab }
 import ./playing { detail, headline, lay }
 import ./rules/geometry { side }
@@ -29,15 +29,6 @@ test "Undo puts back a twig that was picked up" {
   tab.press_in(css(".twig"), "space")
   tab.press("ctrl+z")
   expect tab.count(css(".twig")) == 1
-}
-
-test "a hint skips a twig that's laid, and goes once it's followed" {
-  tab = open_tab("/?cellar=7")
-  lay(tab, [to_jar.flipped()])
-  tab.click("Hint")
-  expect tab.attribute(css(".hint"), "points") == "110,65 122,88" and tab.is_disabled("Hint")
-  lay(tab, [to_crate])
-  expect tab.count(css(".hint")) == 0
 }
 
 test "the keys play a cellar, and its hints and history stay behind" {

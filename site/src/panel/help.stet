@@ -23,6 +23,12 @@ pub view Help(on.close) {
           "She eats a crumb only if she walks the side that it's on, and the same goes for "
           "getting caught in a web. Numbered crumbs have to be eaten in order."
         </p>
+        <p>
+          <strong>"Hints start from your twigs. "</strong>
+          "The first press counts the moves to the nearest answer. The next crosses out a twig "
+          "that has to go, or else rings a peg, and one more shows that peg's twig as a blue "
+          "line. Then Do it makes the move for you. Hints cost nothing."
+        </p>
       </div>
       <div class="stack keys">
         <p>

@@ -80,6 +80,9 @@ view Report() {
           {game.notice}
         }
       </span>
+      if game.shown is some(shown) and words.mark_name(shown) is some(name) {
+        <p class="sr-only">{name}</p>
+      }
     }
   </div>
 }
@@ -107,6 +110,6 @@ view Tool(command: Command, children: view()) {
     on.click={commands.run(command)}
   >
     children()
-    {command.label}
+    {commands.label_now(command)}
   </button>
 }

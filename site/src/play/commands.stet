@@ -21,6 +21,10 @@ pub const keyed = Command.all.map(id => shortcuts.Command { id, label: id.label,
 pub live foremost =
   [Command.skip, Command.descend].first_where(it => is_available(it)) else Command.set_out
 
+pub fn label_now(command: Command) -> Str {
+  if command == :hint and game.hinted_move is not none { "Do it" } else { command.label }
+}
+
 pub fn is_available(command: Command) -> Bool {
   match command {
     :set_out => not walk.is_walking
@@ -29,7 +33,7 @@ pub fn is_available(command: Command) -> Bool {
     :undo => game.history.can_undo()
     :redo => game.history.can_redo()
     :clear => not game.played.twigs.is_empty()
-    :hint => game.next_hint is not none
+    :hint => true
   }
 }
 
@@ -42,6 +46,6 @@ pub fn run(command: Command) {
     :undo => game.step_back()
     :redo => game.step_forward()
     :clear => game.clear()
-    :hint => game.hint()
+    :hint => if game.hinted_move is some(move) { game.make(move) } else { game.ask_for_hint() }
   }
 }

@@ -2,10 +2,12 @@
 import router
 import extra/undo
 import ../cellars/stairs { Depth, cellar_at }
+import ../rules/advice { Advice }
 import ../rules/board { Board, Move }
 import ../rules/geometry { Point, Side }
 import ../rules/vector { Vector }
 import ./hand { Hand }
+import ./hint { Hint }
 import ./progress
 import ./walk
 import ./words
@@ -15,14 +17,13 @@ pub var played = as_it_was_left(@depth)
 pub var player = Hand()
 pub var history = undo.History<Board>.new()
 
-// The twigs of the cellar's answer that the player has asked to see.
-pub var hints = List<Side>()
+// What the player has been shown since the twigs last changed.
+pub var shown: Hint? = none
 
 // What the last move did, or why it was refused.
 pub var notice = ""
 
-pub live next_hint =
-  @played.cellar.answer.first_where(twig => not @hints.has(twig) and not @played.has_twig(twig))
+pub live hinted_move: Move? = if @shown is some(:whole(move)) { move } else { none }
 
 pub live aim = @player.aim(@played)
 pub live held = @player.held
@@ -56,7 +57,7 @@ task follow_address {
   @depth = wanted
   @played = as_it_was_left(wanted)
   @history.clear()
-  @hints.clear()
+  @shown = none
 }
 
 live saved_twigs = progress.twigs_in(@depth)
@@ -70,6 +71,7 @@ task follow_other_tabs {
   if saved.twigs == @played.twigs { return }
   @history.record(@played)
   @played = saved
+  @shown = none
   start_afresh("The twigs were moved in another tab.")
 }
 
@@ -139,14 +141,15 @@ pub fn step_forward() {
   keep_change("Redone.")
 }
 
-pub fn hint() {
-  twig = @next_hint else return
-  @hints.push(twig)
-  start_afresh("One answer has a twig on each blue line. Your own may have to move.")
+pub fn ask_for_hint() {
+  next: Hint = if @shown is some(last) { last.further() } else { :counts(Advice.on(@played)) }
+  @shown = next
+  start_afresh(words.hinted(next, @played))
 }
 
 fn keep_change(news: Str) {
   progress.save_twigs(@depth, @played.twigs)
+  @shown = none
   start_afresh(news)
 }
 

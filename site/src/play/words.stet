@@ -1,8 +1,14 @@
-// What the page says about moves and outings.
+// What the page says about moves, hints and outings.
+import ../rules/advice { Advice }
 import ../rules/board { Board, Effect, Refusal }
 import ../rules/cellar { Cellar }
 import ../rules/forecast { Forecast }
+import ../rules/geometry { Point, Side }
 import ../rules/outing { Ending, Outing }
+import ./hint { Hint }
+
+pub fn place_name(peg: Point) -> Text { "{peg.x}, {peg.y}" }
+pub fn span_name(twig: Side) -> Text { "from {place_name(twig.from)} to {place_name(twig.to)}" }
 
 pub table refused(refusal: Refusal) -> Str {
   :none_left    => "You have no twigs left. Tap one to pick it up."
@@ -26,6 +32,36 @@ pub fn forecast(played: Board) -> Text {
   danger = if webs == 0 { "" } else { ", and {webs.with_noun("web", "webs")}" }
   order = slip.map(it => " Crumb {it.early} comes before crumb {it.late}.") else ""
   "Her route passes {share} {total} crumbs{danger}.{order}"
+}
+
+pub fn hinted(shown: Hint, played: Board) -> Text {
+  match shown {
+    :counts(given) => counted(given, played)
+    :one_end(_) => "Lay a twig from the ringed peg."
+    :whole(:lay(_)) => "Lay a twig on the blue line."
+    :whole(:pick_up(_)) => "Pick up the twig that's crossed out."
+  }
+}
+
+fn counted(given: Advice, played: Board) -> Text {
+  (going, coming) = (given.to_pick_up.size, given.to_lay.size)
+  if going > 0 {
+    return "{going.with_noun("twig has", "twigs have")} to go. Then lay {coming}."
+  }
+
+  if coming == 0 { return "These twigs win. Let her walk." }
+  if played.twigs.is_empty() { return "Lay {coming.with_noun("twig", "twigs")}." }
+  "Every twig can stay. Lay {coming} more."
+}
+
+// A hint's mark, for someone who can't see it.
+pub fn mark_name(shown: Hint) -> Text? {
+  match shown {
+    :counts(_) => none
+    :one_end(twig) => "Hint: a twig from the peg at {place_name(twig.from)}"
+    :whole(:lay(twig)) => "Hint: a twig {span_name(twig)}"
+    :whole(:pick_up(twig)) => "Hint: pick up the twig {span_name(twig)}"
+  }
 }
 
 pub table verdict(ending: Ending) -> Str {

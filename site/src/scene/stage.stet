@@ -9,7 +9,7 @@ import ./light { Light }
 import ./route { Route, ShutAway }
 import ./scenery { Floor, Grime, Home, Masonry }
 import ./things { Standing }
-import ./twigs { Draft, Hints, Pegs, Twigs }
+import ./twigs { Draft, HintMark, Pegs, Twigs }
 
 const web_radius = 7.0
 
@@ -51,9 +51,9 @@ view Layers() {
     <svg viewBox={svg.view_box} aria-hidden="true"><Furniture/></svg>
     <svg viewBox={svg.view_box} role="group" aria-label="The cellar">
       <Route path={@path}/>
-      <Hints/>
       <Draft/>
       <Twigs/>
+      <HintMark/>
       <Pegs/>
     </svg>
     <svg class="overlay" viewBox={svg.view_box} aria-hidden="true">

@@ -15,9 +15,11 @@
 [aria-pressed="true"] .head { scale: 1.7; }
 .peg:focus-visible .halo { stroke: #fff; stroke-width: 0.7; }
 
-.hint { stroke: var(--hint); stroke-width: 0.9; stroke-dasharray: 1.4 1.8; }
+.hint { stroke: var(--hint); stroke-width: 1.4; filter: drop-shadow(0 0 0.5px #000); }
+.wanted { stroke-dasharray: 2 2.4; }
+.crossed { stroke: var(--alarm); }
 
-.reach, .draft { pointer-events: none; }
+.reach, .draft, .hint { pointer-events: none; }
 .reach { fill: #a8e09a0a; stroke: #a8e09a55; stroke-width: 0.25; stroke-dasharray: 1 1; }
 .draft { stroke: #d8cdb8; stroke-width: 0.7; stroke-dasharray: 1.2 1.6; }
 .draft.allowed { stroke: var(--leaf); stroke-width: 1.2; stroke-dasharray: none; }

@@ -1,12 +1,9 @@
 // The pegs, the twigs between them, and the twig that's being drawn.
 import ../drawing/svg
 import ../play/game
+import ../play/words { mark_name, place_name, span_name }
 import ../rules/board { reach }
-import ../rules/geometry { Point, Side }
 import ../rules/vector { Vector }
-
-fn place_name(peg: Point) -> Text { "{peg.x}, {peg.y}" }
-fn span_name(twig: Side) -> Text { "from {place_name(twig.from)} to {place_name(twig.to)}" }
 
 pub view Twigs() {
   for twig in game.played.twigs key svg.polygon([twig.from, twig.to]) {
@@ -61,17 +58,22 @@ pub view Pegs() {
   }
 }
 
-pub view Hints() {
-  for i, twig in game.hints key i {
-    if not game.played.has_twig(twig) {
-      <polyline
-        class="hint"
-        points={svg.polygon([twig.from, twig.to])}
-        role="img"
-        aria-label="Hint: a twig {span_name(twig)}"
+pub view HintMark() {
+  shown = game.shown else return
+  name = mark_name(shown) else return
+
+  <g class="hint" role="img" aria-label={name}>
+    match shown {
+      :counts(_) => {}
+      :one_end(twig) => <circle class="ringed" r="5" transform={svg.moved(Vector.of(twig.from))}/>
+      :whole(:lay(twig)) => <polyline class="wanted" points={svg.polygon([twig.from, twig.to])}/>
+      :whole(:pick_up(twig)) => <path
+        class="crossed"
+        d="M-3-3L3 3M-3 3L3-3"
+        transform={svg.on_side(twig)}
       />
     }
-  }
+  </g>
 }
 
 // A ring shows how far a twig can reach, and a line follows the pointer.
