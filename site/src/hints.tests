@@ -200,3 +200,10 @@ test "Hint stops a walk" {
   wait(500ms)
   expect ask(tab) == "Lay 1 twig." and tab.is_visible("Let her walk")
 }
+
+test "a double click on Hint doesn't go on to Do it" {
+  tab = open_with(7, one_astray)
+  tab.click("Hint")
+  tab.double_click("Hint")
+  expect tab.is_visible("Do it") and floor(tab).size == 2
+}

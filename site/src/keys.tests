@@ -26,6 +26,19 @@ test "a long press of H gives one hint, and not the whole answer" {
   expect detail(tab) == "Lay 6 twigs." and tab.count(css(".hint")) == 0
 }
 
+test "a long press on the Hint button is one press, and so is one on Do it" {
+  key = each("enter", "space")
+  tab = open_tab("/?cellar=7")
+  tab.focus("Hint")
+  for words in ["Lay 2 twigs.", "Lay a twig from the ringed peg.", "Lay a twig on the blue line."] {
+    hold(tab, key, 5)
+    expect detail(tab) == words and tab.count(css(".twig")) == 0
+  }
+
+  hold(tab, key, 5)
+  expect detail(tab) == "That twig joins two circuits into one." and tab.is_focused("Hint")
+}
+
 // What the page shows after a key is pressed on a control, in a cellar that's partly played.
 fn after_press(control: Str, key: Str, repeats: Int) -> Text {
   tab = open_tab("/?cellar=2", browser: "held for {repeats}")

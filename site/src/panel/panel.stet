@@ -103,13 +103,14 @@ view Tools() {
   </div>
 }
 
+// The first half of a double click may turn Hint into Do it, so the second half isn't a Do it.
 view Tool(command: Command, children: view()) {
   <button
     class="ghost"
     disabled={not commands.is_available(command)}
-    on.click={commands.run(command)}
+    on.click={if not (commands.is_do_it(command) and event.click_count == 2) { commands.run(command) }}
   >
     children()
-    {commands.label_now(command)}
+    if commands.is_do_it(command) { "Do it" } else { {command.label} }
   </button>
 }

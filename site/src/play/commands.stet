@@ -21,9 +21,7 @@ pub const keyed = Command.all.map(id => shortcuts.Command { id, label: id.label,
 pub live foremost =
   [Command.skip, Command.descend].first_where(it => is_available(it)) else Command.set_out
 
-pub fn label_now(command: Command) -> Str {
-  if command == :hint and game.hinted_move is not none { "Do it" } else { command.label }
-}
+pub fn is_do_it(command: Command) -> Bool { command == :hint and game.hinted_move is not none }
 
 pub fn is_available(command: Command) -> Bool {
   match command {
