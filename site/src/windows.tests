@@ -1,5 +1,6 @@
 // Page tests of the layout in windows of other sizes.
-import test_tabs { css, open_tab }
+import test_tabs { BrowserTab, css, open_tab }
+import ./playing { all_astray, lay }
 
 with test_tabs
 
@@ -26,5 +27,38 @@ test "in a window of any shape, the whole cellar is big enough to play, and clea
         expect not stage.overlaps(tab.bounding_box(css(part)))
       }
     }
+  }
+}
+
+// Where the cellar and the buttons are on the page, in windows of each layout.
+fn places(tab: BrowserTab) -> List<Text> {
+  var found = List<Text>()
+  for (width, height) in [(320, 640), (390, 800), (412, 380), (660, 320), (900, 600), (1280, 720)] {
+    tab.resize(width, height)
+    top = tab.bounding_box(css(".page")).y
+    for part in [".stage", ".tools"] {
+      box = tab.bounding_box(css(part))
+      edges = [box.x, box.y - top, box.width, box.height].map(edge => edge.to_fixed(1))
+      found.push("{part} in {width} by {height}: {edges.join(" ")}")
+    }
+
+    report = tab.bounding_box(css(".report"))
+    for words in tab.bounding_boxes(css(".report :is(strong, span)")) {
+      expect report.y < words.y and words.y + words.height < report.y + report.height
+    }
+  }
+
+  found
+}
+
+test "the longest words fit, and move neither the cellar nor the buttons" {
+  set_time_limit(120s)
+  tab = open_tab("/?cellar=12")
+  at_first = places(tab)
+  lay(tab, all_astray)
+  expect places(tab) == at_first
+  for key in ["h", "h", "w", "s"] {
+    tab.press(key)
+    expect places(tab) == at_first
   }
 }

@@ -23,17 +23,20 @@ h2 { font: 500 2rem / 1.1 var(--font-heading); color: #fbeed3; }
 .plate circle { fill: none; stroke: #6a6054; stroke-width: 0.25; stroke-dasharray: 0.68; }
 .misplaced { --bread: var(--alarm); }
 
+/* It always has room for its longest words, so that nothing moves when they change. */
 .report {
+  position: relative;
   display: grid;
   gap: 0.15rem;
-  align-content: center;
-  min-height: 6.4rem;
+  align-content: safe center;
+  height: 7.9rem;
+  overflow-y: auto;
   padding: 0.6rem 0.9rem;
   border-radius: var(--radius);
   background: #17151b;
   line-height: 1.35;
 }
-.report strong { font-weight: 600; }
+.report strong { font-weight: 600; text-wrap: balance; }
 .report span { font-size: 0.88rem; color: #bdb3a4; }
 .won { background: #33260f; }
 .won strong { color: var(--glow); }
@@ -56,11 +59,12 @@ h2 { font: 500 2rem / 1.1 var(--font-heading); color: #fbeed3; }
   .trays { grid-template-columns: 2fr 3fr; gap: 0; }
   .tray { gap: 0.1rem; }
   .tray svg { height: 1.35rem; }
-  .report { min-height: 3.2rem; gap: 0; padding: 0.3rem 0.6rem; font-size: 0.9rem; }
+  .report { height: 5.2rem; gap: 0; padding: 0.3rem 0.6rem; font-size: 0.9rem; }
   .report span { font-size: 0.78rem; }
 }
 
 @media (orientation: portrait) {
-  .buttons { grid-template-columns: auto 1fr; }
+  .buttons { grid-template-columns: min(11.2rem, 55%) minmax(0, 1fr); }
+  .buttons button { padding-inline: 0; }
   .primary { font-size: 0.95rem; }
 }

@@ -47,7 +47,7 @@
   .stage {
     --upright: -90deg;
     justify-self: center;
-    width: min(100%, max(19rem, (100svh - 21rem) * 116 / 176));
+    width: min(100%, max(19rem, (100svh - 23rem) * 116 / 176));
     aspect-ratio: 116 / 176;
   }
 

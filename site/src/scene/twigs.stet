@@ -69,7 +69,7 @@ pub view HintMark() {
       :whole(:lay(twig)) => <polyline class="wanted" points={svg.polygon([twig.from, twig.to])}/>
       :whole(:pick_up(twig)) => <path
         class="crossed"
-        d="M-3-3L3 3M-3 3L3-3"
+        d="M-3.5-3.5l7 7m-7 0l7-7"
         transform={svg.on_side(twig)}
       />
     }
