@@ -36,6 +36,13 @@ test "holding a peg marks the pegs in reach, until Escape" {
   expect tab.count(css(".peg.target")) == 0
 }
 
+test "Tab skips the pegs that a twig can't go to" {
+  tab = open_tab("/")
+  choose(tab, point(92, 100))
+  tab.press("tab")
+  expect tab.is_focused("Peg at 102, 72")
+}
+
 test "a drag previews the route and then lays the twig, and a click picks it up" {
   tab = open_tab("/")
   point_to(tab, 116, 99)

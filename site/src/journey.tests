@@ -144,3 +144,23 @@ test "the page digs the published cellars, as their maps show" {
     }
   }
 }
+
+test "progress that can't be read starts afresh, and its text is kept" {
+  tab = open_tab("/?cellar=1")
+  tab.store(:local, "one-feeler", "gnawed by mice")
+  tab.reload()
+  expect tab.is_visible("1 twig left")
+  lay(tab, [side(115, 100, 114, 72)])
+  tab.reload()
+  expect tab.is_visible("0 twigs left")
+  expect tab.stored(:local, "one-feeler.unread") == "gnawed by mice"
+}
+
+test "Undo doesn't outlast a visit" {
+  tab = open_tab("/?cellar=1")
+  lay(tab, [side(115, 100, 114, 72)])
+  tab.click("Clear")
+  expect tab.is_enabled("Undo")
+  tab.reload()
+  expect tab.is_disabled("Undo")
+}

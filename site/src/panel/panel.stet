@@ -108,7 +108,9 @@ view Tool(command: Command, children: view()) {
   <button
     class="ghost"
     disabled={not commands.is_available(command)}
-    on.click={if not (commands.is_do_it(command) and event.click_count == 2) { commands.run(command) }}
+    on.click={
+      if not (commands.is_do_it(command) and event.click_count == 2) { commands.run(command) }
+    }
   >
     children()
     if commands.is_do_it(command) { "Do it" } else { {command.label} }
