@@ -43,6 +43,7 @@ pub type Board {
   claim every twig in @twigs { not @fixed.has(twig) and not @fixed.has(twig.flipped()) }
   claim every side: Side { @fixed.has(side) == @cellar.has_side(side) }
   claim @fixed.has(@cellar.home)
+  claim @cellar.crumbs.all_distinct(crumb => crumb)
   claim is_layout(@cellar, @twigs)
 
 // The rules for twigs, stated with no mention of the order that they're laid in.
@@ -99,7 +100,18 @@ pub fn Board.new(take cellar: Cellar) -> Board {
   }
 
   if not walls.sides.has(cellar.home) { panic("her home has to be on a wall") }
+  if has_repeats(cellar.crumbs) { panic("a side can't have two crumbs") }
   Board { cellar, twigs: [], fixed: walls.sides, walls }
+}
+
+fn has_repeats(sides: [Side]) -> Bool {
+  claim result == not sides.all_distinct(side => side)
+
+  for i, side in sides {
+    if sides[..i].has(side) { return true }
+  }
+
+  false
 }
 
 // Any of the twigs that break a rule are left out.

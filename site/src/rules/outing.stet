@@ -36,9 +36,17 @@ pub fn Outing.on(played: Board) -> Outing {
       and (every crumb in room.crumbs { result.collected.has(crumb) })
       and (not room.is_ordered or result.collected == room.crumbs))
 
+  claim (result.ending == :fed) == is_winning(played.route(), room)
+
   route = played.route()
   proof order_shows_in_what_is_collected(route, room.crumbs)
   Outing.along(route, played.cellar)
+}
+
+pub spec fn is_winning(route: [Side], room: Cellar) -> Bool {
+  (every web in room.webs { not route.has(web) })
+    and (every crumb in room.crumbs { route.has(crumb) })
+    and (not room.is_ordered or route.filter(side => room.crumbs.has(side)) == room.crumbs)
 }
 
 fn Outing.along(route: [Side], room: Cellar) -> Outing {
