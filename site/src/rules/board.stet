@@ -56,7 +56,7 @@ pub spec fn is_layout(room: Cellar, twigs: [Side]) -> Bool {
     }
 }
 
-spec fn suits(room: Cellar, twig: Side) -> Bool {
+pub spec fn suits(room: Cellar, twig: Side) -> Bool {
   room.has_peg(twig.from)
     and room.has_peg(twig.to)
     and twig.from != twig.to
@@ -67,7 +67,7 @@ spec fn suits(room: Cellar, twig: Side) -> Bool {
     }
 }
 
-spec fn are_clear(a: Side, b: Side) -> Bool {
+pub spec fn are_clear(a: Side, b: Side) -> Bool {
   not a.crosses(b)
     and leaves_room(a, b)
     and leaves_room(a, b.flipped())
@@ -79,7 +79,7 @@ spec fn leaves_room(wall: Side, side: Side) -> Bool {
   not overlap(wall, side) and not overlap(wall.flipped(), side) and not crowds(wall, side)
 }
 
-spec fn Board.allows(self, twig: Side) -> Bool {
+pub spec fn Board.allows(self, twig: Side) -> Bool {
   @twigs.size < @cellar.twig_count()
     and suits(@cellar, twig)
     and every other in @twigs { are_clear(twig, other) }

@@ -86,6 +86,25 @@ spec fn way(arriving: Side, leaving: Side) -> Int {
   if lean < 0 { 0 } else if lean > 0 { 2 } else if is_onward { 1 } else { 3 }
 }
 
+// At the end of `arriving`, her feeler meets none of these walls before it's pointing along
+// `ahead`.
+pub spec fn Walls.sweeps_to(self, arriving: Side, ahead: Side) -> Bool {
+  ahead.from == arriving.to and every side in @sides {
+    side.from != arriving.to or sweep(arriving, ahead) <= sweep(arriving, side)
+  }
+}
+
+// Her way can be found by trying the sides of a fuller set of walls in turn, until one is there.
+pub proof fn missing_walls_are_skipped(walls: Walls, fuller: Walls, arriving: Side, ahead: Side) {
+  require every side in walls.sides { fuller.sides.has(side) }
+  require walls.sides.has(arriving) and fuller.sides.has(ahead) and walls.sweeps_to(arriving, ahead)
+  claim if walls.sides.has(ahead) {
+    walls.next(arriving) == ahead
+  } else {
+    walls.sweeps_to(arriving, fuller.next(ahead.flipped()))
+  }
+}
+
 // Two sides never lead to the same one. This is why she can't be caught in a loop away from home.
 pub proof fn routes_never_converge(walls: Walls, a: Side, b: Side) {
   require walls.sides.has(a) and walls.sides.has(b)

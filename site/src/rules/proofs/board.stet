@@ -1,6 +1,6 @@
 part of board
 
-proof fn clearance_ignores_direction(a: Side, b: Side) {
+pub proof fn clearance_ignores_direction(a: Side, b: Side) {
   claim are_clear(a, b) == are_clear(b, a)
   claim are_clear(a, b) == are_clear(a, b.flipped())
   claim are_clear(a, b) == are_clear(a.flipped(), b)
@@ -63,4 +63,14 @@ proof fn rearranged_walls(laid: [Side], twigs: [Side]) {
 
   // Reordering a list can't make two of its walls the same.
   permutation_distinct(these, those, wall => wall)
+}
+
+// A board's twigs are sound, whichever end each is named from.
+pub proof fn laid_either_way(played: Board, a: Side, b: Side) {
+  require played.has_twig(a) and played.has_twig(b)
+  claim suits(played.cellar, a) and (a.is_same_wall(b) or are_clear(a, b))
+
+  if played.twigs.has(a.flipped()) { suits_either_way(played.cellar, a.flipped()) }
+  clearance_ignores_direction(a, b)
+  clearance_ignores_direction(a.flipped(), b)
 }
