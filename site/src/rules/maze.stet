@@ -123,6 +123,22 @@ pub spec fn Maze.describes(self, set: [Bool], played: Board) -> Bool {
     and every i in 0..set.size { set[i] == played.has_twig(@twigs[i]) }
 }
 
+pub proof fn it_has_every_board(puzzle: Maze, played: Board) {
+  require played.cellar == puzzle.room
+  claim every twig: Side {
+    if played.has_twig(twig) { puzzle.twigs.has(twig.as_wall()) }
+  }
+
+  claim every side in played.walls.sides { puzzle.walls.sides.has(side) }
+  claim every twig in puzzle.twigs { not puzzle.room.has_side(twig) }
+
+  prove every twig: Side {
+    if played.has_twig(twig) { is_possible(puzzle.room, twig.as_wall()) }
+  } by {
+    board.laid_either_way(played, twig.as_wall(), twig)
+  }
+}
+
 fn possible_twigs(empty: Board) -> List<Side> {
   proved require empty.twigs.is_empty()
   claim every twig: Side { result.has(twig) == is_possible(empty.cellar, twig) }

@@ -147,6 +147,8 @@ pub fn Walls.circuit(self, start: Side) -> List<Side> {
     invariant walked.all_distinct(side => side)
     decreases @sides.size - walked.size
 
+    // The list never outgrows its room, so other proofs can rely on this call to return.
+    proof there_are_only_so_many(walked)
     last = walked[walked.size - 1]
     ahead = @next(last)
     if ahead == start { return walked }

@@ -58,3 +58,15 @@ proof fn sweeps_run_from_left_to_right(arriving: Side, first: Side, second: Side
   bearings_give_the_hand(first, second)
   prove arriving.lean(second.to) == cross(arriving, second)
 }
+
+proof fn there_are_only_so_many(sides: [Side]) {
+  require sides.all_distinct(side => side)
+  claim sides.size <= 1 << 32
+
+  pigeonhole_in_range(
+    sides,
+    it => ((it.from.x * 256 + it.from.y) * 256 + it.to.x) * 256 + it.to.y,
+    0,
+    1 << 32,
+  )
+}
