@@ -142,6 +142,9 @@ pub fn step_forward() {
 }
 
 pub fn ask_for_hint() {
+  // Asking never makes a move, or saves any twigs.
+  claim make never called and progress.save_twigs never called
+
   next: Hint = if @shown is some(last) { last.further() } else { :counts(Advice.on(@played)) }
   @shown = next
   start_afresh(words.hinted(next, @played))

@@ -74,3 +74,8 @@ pub proof fn laid_either_way(played: Board, a: Side, b: Side) {
   clearance_ignores_direction(a, b)
   clearance_ignores_direction(a.flipped(), b)
 }
+
+pub proof fn no_twig_is_there_twice(played: Board) {
+  claim played.twigs.all_distinct(twig => twig)
+  claim every twig in played.twigs { not played.twigs.has(twig.flipped()) }
+}
