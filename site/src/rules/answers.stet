@@ -98,6 +98,7 @@ fn follow(puzzle: Maze, from: Place, draft: Draft) -> Stop {
 
   var at = from.way, eaten = from.eaten
   loop {
+    // She gets this far safely on every board that the draft could still turn into.
     invariant all_come_to(Place { way: at, eaten }, draft, puzzle)
 
     proof all_try_a_way(puzzle, draft, at, eaten)

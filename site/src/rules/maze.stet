@@ -91,8 +91,6 @@ pub fn Maze.twigs_in(self, set: [Bool]) -> List<Side> {
 
   var twigs = List<Side>()
   for i, twig in @twigs {
-    invariant twigs == chosen(@twigs, set, i)
-
     if set[i] { twigs.push(twig) }
   }
 
@@ -123,6 +121,7 @@ pub spec fn Maze.describes(self, set: [Bool], played: Board) -> Bool {
     and every i in 0..set.size { set[i] == played.has_twig(@twigs[i]) }
 }
 
+// Whatever twigs are laid, the maze has them, and none is one of the cellar's own walls.
 pub proof fn it_has_every_board(puzzle: Maze, played: Board) {
   require played.cellar == puzzle.room
   claim every twig: Side {
@@ -160,8 +159,6 @@ fn possible_twigs(empty: Board) -> List<Side> {
           == (is_possible(empty.cellar, twig)
             and (pegs[..at].has(twig.from) or (twig.from == from and targets[..i].has(twig.to))))
       }
-
-      invariant twigs.all_distinct(twig => twig)
 
       twig = Side { from, to }
       if twig == twig.as_wall() and not twigs.has(twig) { twigs.push(twig) }

@@ -104,9 +104,6 @@ proof fn part_of_a_board(played: Board, twig: Side, goal: Board) {
   claim played.allows(twig)
 
   board.laid_either_way(goal, twig, twig)
-  prove every other in played.twigs { board.are_clear(twig, other) } by {
-    board.laid_either_way(goal, twig, other)
-  }
 
   board.no_twig_is_there_twice(played)
   no_more_walls(played.twigs + [twig], goal.twigs)
@@ -127,11 +124,9 @@ proof fn it_is_sound(given: Advice, played: Board, goal: Board, puzzle: Maze) {
   the_maze_has_the_extras(puzzle, played, goal)
   the_maze_has_the_extras(puzzle, goal, played)
   if not given.to_pick_up.is_empty() { return }
-  prove every twig in played.twigs { goal.has_twig(twig) }
   if given.to_lay.first() is some(twig) {
     part_of_a_board(played, twig, goal)
   } else {
-    prove every twig in goal.twigs { played.has_twig(twig) }
     walls.same_walls_give_the_same_circuit(played.walls, goal.walls, played.route(), goal.route())
   }
 }

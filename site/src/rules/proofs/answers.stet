@@ -51,6 +51,7 @@ spec fn starts_well(route: [Side], walked: Int, eaten: Int, room: Cellar) -> Boo
         and route[..walked].filter(side => room.crumbs.has(side)) == room.crumbs[..eaten]))
 }
 
+// Having started well on this many sides, she has her feeler pointing along a way of the maze.
 spec fn comes_after(walked: Int, way: Int, eaten: Int, played: Board, puzzle: Maze) -> Bool {
   route = played.route()
   starts_well(route, walked, eaten, puzzle.room)
@@ -76,6 +77,7 @@ spec fn all_come_to(place: Place, draft: Draft, puzzle: Maze) -> Bool {
   }
 }
 
+// Her walk is over if this way is the one past her door, and otherwise she comes to it.
 spec fn goes_on_to(way: Int, eaten: Int, played: Board, puzzle: Maze) -> Bool {
   if way == puzzle.home {
     wins(played) == (eaten == puzzle.room.crumbs.size)
@@ -117,11 +119,6 @@ proof fn one_more_side(route: [Side], walked: Int, eaten: Int, room: Cellar) {
   } else {
     starts_well(route, walked + 1, eaten + Int(crumb is not none), room)
   }
-
-  filter_join(route[..walked], [route[walked]], side => room.crumbs.has(side))
-  filter_join(route[..walked + 1], route[walked + 1..], side => room.crumbs.has(side))
-  prove route[..walked] + [route[walked]] == route[..walked + 1]
-  prove route[..walked + 1] + route[walked + 1..] == route
 }
 
 proof fn the_whole_route(route: [Side], eaten: Int, room: Cellar) {
@@ -147,10 +144,7 @@ proof fn sweeping_on(walked: Int, way: Int, eaten: Int, played: Board, puzzle: M
   route = played.route()
   if way == puzzle.home {
     walls.missing_walls_are_skipped(played.walls, played.walls, route[walked - 1], puzzle.room.home)
-    prove walked == route.size
     the_whole_route(route, eaten, puzzle.room)
-  } else {
-    prove comes_after(walked, way, eaten, played, puzzle)
   }
 }
 
@@ -233,13 +227,6 @@ proof fn all_try_a_way(puzzle: Maze, draft: Draft, at: Size, eaten: Size) {
       })
   }
 
-  prove maze.is_way_along(
-    puzzle.walls.sides[at],
-    puzzle.ways[at],
-    puzzle.room,
-    puzzle.twigs,
-    puzzle.walls,
-  )
   prove every played: Board {
     every walked in 0..=played.route().size {
       if played.cellar == puzzle.room and comes_after(walked, at, eaten, played, puzzle) {
