@@ -2,7 +2,7 @@
 
 A puzzle in HTML and SVG. A cave cricket keeps her right feeler on the wall and never lets go. Lay a few twigs in her dark cellar, so that she passes every crumb and gets home.
 
-Drag between two pegs to lay a twig, or tap each in turn, and tap a twig to pick it up. Tab and Enter work too. A dotted line shows her route as you aim, and **Let her walk** traces it in light. Twelve named cellars teach the game, with spiders from the fourth and crumbs in order from the seventh. Below them are 88 generated ones. Each has an address, such as `?cellar=7`, and the browser remembers your twigs and wins.
+Drag between two pegs to lay a twig, or tap each in turn, and tap a twig to pick it up. Tab and Enter work too. A dotted line shows her route as you aim, and **Let her walk** traces it in light. If you're stuck, **Hint** starts from your own twigs. Twelve named cellars teach the game, with spiders from the fourth and crumbs in order from the seventh. Below them are 88 generated ones. Each has an address, such as `?cellar=7`, and the browser remembers your twigs and wins.
 
     stet run --watch    # serves it, and needs Node 22.15 or later
     stet prove          # proves the claims
@@ -38,14 +38,15 @@ The brief leaves the rest open, and these are this page's choices.
 An answer is any set of twigs that the cellar accepts and that wins. A move lays or picks up one twig. Hints lead to a nearest answer, which is one that's the fewest moves from the twigs on the floor.
 
 - The first press says that the twigs win, or how many have to go and how many to lay. If any has to go, the second press marks one with a cross. Otherwise it rings a peg of a twig to lay, and the third shows that twig as a blue line.
-- Once a twig is marked or shown, the button reads **Do it**, and makes that move as if by hand. Asking for a hint never changes the twigs.
+- Once a twig is marked or shown, the button reads **Do it**, and makes that move as if by hand. Asking for a hint never changes the twigs, so the second half of a double click is never taken as Do it.
 - From any twigs in any cellar, following the hints wins in the fewest moves possible, and no hinted move is refused.
 - Any change of the twigs, in any tab, starts the hints again, as does another cellar or a reload. Holding a peg, a refused twig or a walk doesn't. A hint stops a walk, and a held key is one press.
+- Ties are broken by position. A twig's first peg is its end with the lower x, or if those are equal, the lower y. Twigs are ordered by the x and y of that peg, and then of the other. Of two answers that are as near, hints lead to the one with the first twig that they differ in. They mark the first twig that has to go, or else the first to lay, and ring its first peg.
 - No press takes more than a second.
 
 ## What's proved
 
-These hold for any cellar and any twigs, and are about the functions that the page calls. The claims are in site/src/rules, apart from the last two, which are in play/progress.stet.
+These hold for any cellar and any twigs, and are about the functions that the page calls. The claims are in site/src/rules, apart from the last three, which are in play/game.stet and play/progress.stet.
 
 - A board's walls are just the twigs, and the lines from corner to corner of its cellar's room and things.
 - At a junction she takes the leftmost way, which is the next in turning order, and there's never a tie.
@@ -56,6 +57,11 @@ These hold for any cellar and any twigs, and are about the functions that the pa
 - A twig is accepted exactly when there's one left, it joins two pegs at most 34 apart, it doesn't cross or set off along a wall or a twig, and it passes the measurements of open floor and of gaps. The twigs on the floor always meet those rules, and the pegs that are offered are just those that would be accepted.
 - A refused twig changes nothing, and picking one up removes no other twig or wall.
 - A board's twigs can be laid again in any order, and each from either end. All are accepted, and her route is the same.
+- The forecast has all the crumbs, no web and nothing out of order exactly when her walk would win. It finds nothing out of order in an unordered cellar.
+- The search behind the hints finds every answer, and nothing else. The twigs that a hint counts lead to an answer, and no answer is fewer moves away.
+- A hint has no move to offer just when the twigs win. Otherwise its move picks up a twig that's there, or lays one that will be accepted. That leaves one fewer move to make, and no move does better, so following the hints wins in the fewest moves possible.
+- The same twigs get the same counts and the same move, in whatever order and from whichever end they were laid.
+- Asking for a hint never calls the code that makes a move, or that saves twigs.
 - Writing one cellar's entry in the saved progress leaves every other cellar's as it was.
 - The list of cellars goes down to the deepest one that it has to take in, by the rule above, and no further.
 
@@ -63,27 +69,28 @@ The proofs stop at those functions' answers, and say nothing of what's drawn or 
 
 ## What's checked as it runs
 
-Opening a cellar panics if one of its walls has no length, two leave a corner in the same direction, or her home isn't on a wall. The tests open all 100.
+Opening a cellar panics if one of its walls has no length, two leave a corner in the same direction, her home isn't on a wall, or a side has two crumbs. A hint panics if the cellar has no answer, or could take two twigs that leave a peg in the same direction. The tests open and search all 100.
 
 ## What's only tested
 
 - The measurements, which use floats: what counts as open floor and as too narrow a gap, and where a jar's or a crate's corners fall. So is the reason that a refusal gives.
 - That her trail stays clear of every wall, and that a cellar's own walls don't cross.
 - Which parts are shaded. It's proved that each is a circuit with a twig on it. That they cover just the floor that she can't get to is compared with water poured at her door, for every cellar's answer and for random twigs. The shading would miss the floor outside a ring of islands round her home, so a test checks that no cellar allows one.
-- That each of the 100 cellars has an answer, which needs all of its twigs. A cellar may have other answers, and shorter ones.
+- That each of the 100 cellars has between 3 and 25,040 answers, which all need all of its twigs.
+- Which answer and move are taken in a tie, and which two crumbs the forecast names.
 - That no cellar has changed, nor any twig or pair of twigs that it takes. cellars/pinned.txt has their fingerprints, and the page's own maps are compared with them too.
-- Everything on the page: the drawing and its layout, the words and counts, the mouse, keys and touch, Undo, hints, saving and keeping two tabs in step.
+- Everything on the page: the drawing and its layout, the words and counts, the mouse, keys and touch, Undo, saving and keeping two tabs in step. For hints, that's what each press shows, when they start again, and that only Do it changes the floor.
 
-No test listens to the chimes.
+No test listens to the chimes, or times a hint. By `stet profile`, the first press takes about 0.05 s in most cellars, and 0.3 s in the slowest, which is 57.
 
 ## The code
 
 | In site/src | What it has |
 |-|-|
-| rules/ | Geometry, following walls, laying twigs and judging a walk, with no vars or views. rewiring.stet and proofs/ have only proofs |
+| rules/ | Geometry, following walls, laying twigs, judging a walk, the forecast and the search for a nearest answer, with no vars or views. rewiring.stet and proofs/ have only proofs |
 | cellars/ | The named cellars, and the generator of the deep ones |
 | drawing/ | The line that her body follows, and text for SVG |
-| play/ | The page's state: gestures, moves, the walk, saving and sound |
+| play/ | The page's state: gestures, moves, hints, the walk, saving and sound |
 | scene/, panel/ | The views of the cellar and of the controls, each with its styles |
 
 The page uses Stet's look, icons, dialog, tooltips, shortcuts and extra/undo. It leaves out toasts, since news of a move belongs beside her route's forecast, and a toast would cover the controls.
