@@ -2,7 +2,7 @@
 
 A puzzle in HTML and SVG. A cave cricket keeps her right feeler on the wall and never lets go. Lay a few twigs in her dark cellar, so that she passes every crumb and gets home.
 
-Drag between two pegs to lay a twig, or tap each in turn, and tap a twig to pick it up. Tab and Enter work too. A dotted line shows her route as you aim, and **Let her walk** traces it in light. If you're stuck, **Hint** starts from your own twigs. Twelve named cellars teach the game, with spiders from the fourth and crumbs in order from the seventh. Below them are 88 generated ones. Each has an address, such as `?cellar=7`, and the browser remembers your twigs and wins.
+Drag between two pegs to lay a twig, or tap each in turn, and tap a twig to pick it up. With no twigs left, drag the end of one to another peg. Tab and Enter work too. A dotted line shows her route as you aim, and **Let her walk** traces it in light. If you're stuck, **Hint** starts from your own twigs. Twelve named cellars teach the game, with spiders from the fourth and crumbs in order from the seventh. Below them are 88 generated ones. Each has an address, such as `?cellar=7`, and the browser remembers your twigs and wins.
 
     stet run --watch    # serves it, and needs Node 22.15 or later
     stet prove          # proves the claims
@@ -29,13 +29,24 @@ The brief leaves the rest open, and these are this page's choices.
 - The forecast follows her whole route from home, past any web. In an ordered cellar, it names the first crumb whose next crumb has a lower number. It shows all the crumbs, no web and nothing out of order exactly when her walk would win.
 - A cellar counts as solved once a winning walk has ended. None is locked, and hints cost nothing.
 - The list of cellars starts with the first 13. It grows to take in the one that's open, any that has twigs or a win, and the one after a win.
-- Undo goes back to when the cellar was opened, by up to 1,000 moves. It doesn't outlast a visit.
+- Undo goes back to when the cellar was opened, by up to 1,000 steps. It doesn't outlast a visit.
 - Two tabs that play one cellar show the same twigs, and Undo in either takes back the latest change.
 - Saved progress that can't be read starts afresh, and its text is kept under the key `one-feeler.unread`.
 
+### Moving the end of a twig
+
+When no twigs are left, taking hold of a peg that has exactly one twig lifts that end of it, by a drag, a tap or Enter. The other end stays on its peg. Any other peg is held as usual, and so is every peg while a twig is left to lay.
+
+- While the end is held, the twig is off the floor. It isn't drawn, and the dotted route and the shading leave it out. The forecast, the count of twigs left and any hint's mark stay as they were.
+- The ring of reach and the line to the pointer start at the peg that stayed. The pegs that are offered are those that a twig could go to from there with the old one out of the way, apart from the held peg.
+- Choosing another peg leaves the cellar just as if the twig had been picked up and the new one laid. No other twig changes, and one Undo takes the whole of it back.
+- If the new twig is refused, the page says why, and the old one goes back. The peg that stayed is refused too, since a twig has to run from one peg to another.
+- Choosing the held peg again puts the end back, as does dragging it away and back again, or anything else that lets go of a peg. A drag that never leaves the peg is a clumsy tap, so the end stays held.
+- An end that goes back isn't a step for Undo, and doesn't start the hints again.
+
 ### Hints
 
-An answer is any set of twigs that the cellar accepts and that wins. A move lays or picks up one twig. Hints lead to a nearest answer, which is one that's the fewest moves from the twigs on the floor.
+An answer is any set of twigs that the cellar accepts and that wins. A move lays or picks up one twig, so hints count moving an end as two, and never offer it. Hints lead to a nearest answer, which is one that's the fewest moves from the twigs on the floor.
 
 - The first press says that the twigs win, or how many have to go and how many to lay. If any has to go, the second press marks one with a cross. Otherwise it rings a peg of a twig to lay, and the third shows that twig as a blue line.
 - Once a twig is marked or shown, the button reads **Do it**, and makes that move as if by hand. Asking for a hint never changes the twigs, so the second half of a double click is never taken as Do it.
