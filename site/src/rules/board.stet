@@ -131,7 +131,10 @@ pub fn Board.refusal(self, twig: Side) -> Refusal? {
 
   proof clear_of_every_side(self, twig)
   if @twigs_left() == 0 { return :none_left }
-  if not @has_peg(twig.from) or not @has_peg(twig.to) { return :not_on_pegs }
+  if twig.from == twig.to or not @has_peg(twig.from) or not @has_peg(twig.to) {
+    return :not_on_pegs
+  }
+
   if twig.length_squared() > reach * reach { return :too_long }
   if not @walls.can_add(twig) { return :along_wall }
   if @walls.sides.any(wall => twig.crosses(wall)) { return :crosses_wall }
@@ -207,6 +210,35 @@ pub fn Board.targets(self, from: Point) -> List<Point> {
   claim every to: Point { result.has(to) == @allows(Side { from, to }) }
 
   @cellar.pegs().filter(to => @refusal(Side { from, to }) is none)
+}
+
+// The twig whose end is lifted by taking hold of this peg. It's named from the peg that stays.
+pub fn Board.lifted_at(self, peg: Point) -> Side? {
+  if @twigs_left() > 0 { return none }
+  [twig] = @twigs.filter(twig => twig.ends_at(peg)) else return none
+  if twig.to == peg { twig } else { twig.flipped() }
+}
+
+pub fn Board.without(take self, twig: Side) -> Board {
+  @pick_up(twig)
+  self
+}
+
+// Moves the end that's at `twig.to`, or returns why it can't go to this peg.
+pub fn Board.move_end(edit self, twig: Side, to: Point) -> Refusal? {
+  require @has_twig(twig)
+
+  var moved = @without(twig)
+  if moved.lay(Side { from: twig.from, to }) is some(refusal) { return refusal }
+  self = moved
+  none
+}
+
+// The other pegs that the end at `twig.to` could be moved to.
+pub fn Board.targets_for_end(self, twig: Side) -> List<Point> {
+  require @has_twig(twig)
+
+  @without(twig).targets(twig.from).filter(to => to != twig.to)
 }
 
 // The circuit that passes her home.

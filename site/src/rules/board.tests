@@ -1,5 +1,5 @@
 import ./cellar { jar, points, slat }
-import ./geometry { side }
+import ./geometry { point, side }
 import ./samples { board_with, east_crumb, east_twig, two_crates, west_crumb, west_twig }
 
 test "a twig takes her out to an island, round it and back" {
@@ -29,6 +29,7 @@ test "the part of the room round her own island isn't shut away" {
 test "each bad twig is refused for its own reason" {
   empty = Board(two_crates())
   expect empty.refusal(side(40, 60, 50, 50)) == :not_on_pegs
+  expect empty.refusal(side(40, 60, 40, 60)) == :not_on_pegs
   expect empty.refusal(side(40, 60, 75, 40)) == :too_long
   expect empty.refusal(side(45, 20, 75, 20)) is none
   expect empty.refusal(west_crumb.flipped()) == :along_wall
@@ -81,6 +82,32 @@ test "picking a twig up restores her route, and a wall can't be picked up" {
   played.pick_up(west_twig.flipped())
   played.pick_up(west_crumb)
   expect played == Board(two_crates())
+}
+
+test "an end is lifted only when no twigs are left, and only from a peg that has just one" {
+  expect board_with(two_crates(), [west_twig]).lifted_at(west_twig.to) is none
+
+  bridge = side(45, 40, 75, 40)
+  full = board_with(two_crates(), [west_twig, bridge])
+  expect full.lifted_at(point(75, 40)) == bridge
+  expect full.lifted_at(point(40, 60)) == west_twig.flipped()
+  expect full.lifted_at(point(45, 40)) is none and full.lifted_at(point(0, 0)) is none
+}
+
+test "moving an end is just like picking the twig up and laying the new one" {
+  var played = board_with(two_crates(), [west_twig, east_twig])
+  expect played.targets_for_end(west_twig) == [point(25, 40)]
+  expect played.move_end(west_twig, point(25, 40)) is none
+  expect played == board_with(two_crates(), [east_twig, side(40, 60, 25, 40)])
+}
+
+test "an end that's refused stays where it was" {
+  before = board_with(two_crates(), [west_twig, east_twig])
+  var played = copy before
+  expect played.move_end(west_twig, point(75, 40)) == :too_long
+  expect played.move_end(west_twig, west_twig.from) == :not_on_pegs
+  expect played.move_end(west_twig.flipped(), point(25, 40)) == :along_wall
+  expect played == before
 }
 
 test "every twig merges two circuits or splits one" (choices: [(u8, u8); 12]) {
