@@ -1,20 +1,14 @@
 // Page tests of Hint and Do it.
 import test_tabs { BrowserTab, css, open_tab, wait }
 import ./playing {
-  all_astray, choose, deep_and_astray, detail, half_done, headline, lay, one_astray,
+  all_astray, choose, deep_and_astray, detail, floor, half_done, headline, lay, one_astray, open_with,
   walk_to_the_end,
 }
-import ./rules/geometry { Side, point, side }
+import ./rules/geometry { point, side }
 
 with test_tabs
 
 const winning = "These twigs win. Let her walk."
-
-fn open_with(depth: Int, twigs: [Side]) -> BrowserTab {
-  tab = open_tab("/?cellar={depth}")
-  lay(tab, twigs)
-  tab
-}
 
 fn ask(tab: BrowserTab) -> Text {
   tab.click("Hint")
@@ -27,10 +21,6 @@ fn mark(tab: BrowserTab) -> Text? {
   drawn: Text? = if tab.count(css(".hint")) > 0 { tab.name_of(css(".hint")) } else { none }
   expect told == drawn
   drawn
-}
-
-fn floor(tab: BrowserTab) -> List<Text> {
-  List.filled_by(tab.count(css(".twig")), i => tab.name_of(css("g.twig:nth-of-type({i + 1})")))
 }
 
 // Presses Hint and Do it until she wins, and returns the marks that were followed.

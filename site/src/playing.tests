@@ -1,5 +1,5 @@
 // Steps that the page tests share.
-import test_tabs { BrowserTab, css }
+import test_tabs { BrowserTab, css, open_tab }
 import ./rules/geometry { Point, Side, side }
 
 // Twigs that win nothing, in cellars 7, 12, 57 and 12.
@@ -28,6 +28,21 @@ pub fn lay(tab: BrowserTab, twigs: [Side]) {
 pub fn point_to(tab: BrowserTab, x: F64, y: F64) {
   scale = tab.bounding_box(css(".stage")).width / 176.0
   tab.point_at(css(".stage"), (x + 8.0) * scale, (y + 8.0) * scale)
+}
+
+pub fn open_with(depth: Int, twigs: [Side]) -> BrowserTab {
+  tab = open_tab("/?cellar={depth}")
+  lay(tab, twigs)
+  tab
+}
+
+// The names of the twigs that are drawn.
+pub fn floor(tab: BrowserTab) -> List<Text> {
+  List.filled_by(tab.count(css(".twig")), i => tab.name_of(css("g.twig:nth-of-type({i + 1})")))
+}
+
+pub fn label(twig: Side) -> Text {
+  "Pick up the twig from {twig.from.x}, {twig.from.y} to {twig.to.x}, {twig.to.y}"
 }
 
 pub fn headline(tab: BrowserTab) -> Text { tab.texts(css(".report strong")).join("") }

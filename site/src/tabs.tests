@@ -2,7 +2,7 @@
 import random
 import test_tabs { BrowserTab, css, open_tab }
 import ./cellars/stairs { cellar_at }
-import ./playing { detail, lay }
+import ./playing { detail, label, lay }
 import ./rules/geometry { Side, side }
 
 with test_tabs
@@ -103,10 +103,6 @@ data Memory { past: List<List<Side>> = [], future: List<List<Side>> = [] }
 fn Memory.record(edit self, before: [Side]) {
   @past.push(before)
   @future.clear()
-}
-
-fn label(twig: Side) -> Text {
-  "Pick up the twig from {twig.from.x}, {twig.from.y} to {twig.to.x}, {twig.to.y}"
 }
 
 // Takes a step in a tab, and returns the twigs that should then be on the floor.

@@ -74,7 +74,9 @@ view Report() {
     } else {
       <strong>{words.forecast(game.played)}</strong>
       <span>
-        if game.notice.is_empty() {
+        if game.lifted is not none {
+          "Choose a new peg for this end."
+        } else if game.notice.is_empty() {
           "Drag between two pegs, or tap each in turn."
         } else {
           {game.notice}

@@ -6,7 +6,7 @@ import ../rules/advice { Advice }
 import ../rules/board { Board, Move }
 import ../rules/geometry { Point, Side }
 import ../rules/vector { Vector }
-import ./hand { Hand }
+import ./hand { Gesture, Hand }
 import ./hint { Hint }
 import ./progress
 import ./walk
@@ -27,10 +27,14 @@ pub live hinted_move: Move? = if @shown is some(:whole(move)) { move } else { no
 
 pub live aim = @player.aim(@played)
 pub live held = @player.held
-pub live targets = if @held is some(peg) { @played.targets(peg) } else { List<Point>() }
+pub live targets = if @held is some(peg) { @played.offered(peg) } else { List<Point>() }
+
+// A twig whose end is held stays in `played`, so letting go of it has nothing to put right.
+pub live lifted: Side? = if @held is some(peg) { @played.lifted_at(peg) } else { none }
+pub live floor = if @lifted is some(twig) { @played.without(twig) } else { @played }
 
 // While a twig is aimed, the picture shows the route that it would give her.
-pub live preview = with_twig(@played, @aim)
+pub live preview = with_twig(@floor, @aim)
 
 fn with_twig(take trial: Board, twig: Side?) -> Board {
   if twig is some(aimed) { _ = trial.lay(aimed) }
@@ -94,11 +98,19 @@ pub fn point_away() { @player.leave() }
 pub fn let_go() { @player = Hand() }
 
 pub fn release(pointer: Int, spot: Vector) {
-  if @player.release(pointer, spot, @played) is some(move) { make(move) }
+  if @player.release(pointer, spot, @played) is some(gesture) { finish(gesture) }
 }
 
 pub fn choose(peg: Point) {
-  if @player.choose(peg) is some(move) { make(move) }
+  if @player.choose(peg, @played) is some(gesture) { finish(gesture) }
+}
+
+fn finish(gesture: Gesture) {
+  match gesture {
+    :lay(twig) => lay(twig)
+    :pick_up(twig) => pick_up(twig)
+    :move_end(twig, to) => move_end(twig, to)
+  }
 }
 
 pub fn make(move: Move) {
@@ -123,6 +135,17 @@ fn pick_up(twig: Side) {
   @history.record(@played)
   @played.pick_up(twig)
   keep_change("You picked up a twig.")
+}
+
+fn move_end(twig: Side, to: Point) {
+  before = @played
+  if @played.move_end(twig, to) is some(refusal) {
+    start_afresh(words.refused(refusal))
+    return
+  }
+
+  @history.record(before)
+  keep_change("You moved a twig.")
 }
 
 pub fn clear() {

@@ -1,6 +1,7 @@
-// Turns presses and releases into moves. A twig is laid by dragging from one peg to another, or by
-// tapping each in turn, and it's picked up by tapping it.
-import ../rules/board { Board, Move }
+// Turns presses and releases into gestures. A twig is laid by dragging from one peg to another, or
+// by tapping each in turn, and it's picked up by tapping it. With none left, an end is moved as a
+// twig is laid.
+import ../rules/board { Board }
 import ../rules/geometry { Point, Side }
 import ../rules/vector { Vector, middle }
 
@@ -8,10 +9,13 @@ const peg_range = 7.0
 const twig_range = 4.0
 const shortest_drag = 4.0
 
+// Unlike a hint's moves, these include moving an end. That twig is named from the peg that stays.
+pub type Gesture = lay(Side) | pick_up(Side) | move_end(twig: Side, to: Point)
+
 data Press { pointer: Int, origin: Vector, is_drag: Bool = false }
 
 pub type Hand {
-  // The peg that a new twig starts from.
+  // The peg that a new twig starts from, or that a twig's end has been lifted from.
   pub readonly held: Point? = none,
   pub readonly spot: Vector? = none,
   pressed: Press? = none,
@@ -40,7 +44,7 @@ pub fn Hand.move_to(edit self, spot: Vector, played: Board) {
 
 pub fn Hand.leave(edit self) { @spot = none }
 
-pub fn Hand.release(edit self, pointer: Int, spot: Vector, played: Board) -> Move? {
+pub fn Hand.release(edit self, pointer: Int, spot: Vector, played: Board) -> Gesture? {
   press = try @pressed
   if press.pointer != pointer { return none }
   @pressed = none
@@ -53,23 +57,31 @@ pub fn Hand.release(edit self, pointer: Int, spot: Vector, played: Board) -> Mov
 
   // A drag that ends where it began was a clumsy tap, so the peg stays held.
   if press.is_drag and (@held is none or @held == peg) { return none }
-  @choose(peg)
+  @choose(peg, played)
 }
 
-// Takes hold of a peg, lets go of it again, or lays a twig to it from the one that's held.
-pub fn Hand.choose(edit self, peg: Point) -> Move? {
+// Takes hold of a peg, lets go of it again, or brings a twig to it from the one that's held.
+pub fn Hand.choose(edit self, peg: Point, played: Board) -> Gesture? {
   from = @held.take() else {
     @held = peg
     return none
   }
 
-  if from == peg { none } else { :lay(Side { from, to: peg }) }
+  if from == peg { return none }
+  if played.lifted_at(from) is some(twig) { return :move_end(twig, peg) }
+  :lay(Side { from, to: peg })
 }
 
 // The twig that would be tried if the gesture ended here.
 pub fn Hand.aim(self, played: Board) -> Side? {
-  (from, to) = (try @held, try @peg_under(played))
-  if from == to { none } else { Side { from, to } }
+  (from, to) = (try @anchor(played), try @peg_under(played))
+  if @held == to { none } else { Side { from, to } }
+}
+
+// The peg that the twig in hand is tied to.
+pub fn Hand.anchor(self, played: Board) -> Point? {
+  peg = try @held
+  played.lifted_at(peg)?.from else peg
 }
 
 pub fn Hand.peg_under(self, played: Board) -> Point? {

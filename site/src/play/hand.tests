@@ -4,13 +4,13 @@ import ../rules/samples { board_with, east_twig, two_crates, west_twig }
 fn sample() -> Board { board_with(two_crates(), [east_twig]) }
 fn at(x: F64, y: F64) -> Vector { Vector { x, y } }
 
-fn drag(edit player: Hand, from: Vector, to: Vector) -> Move? {
+fn drag(edit player: Hand, from: Vector, to: Vector) -> Gesture? {
   player.press(1, from)
   player.move_to(to, sample())
   player.release(1, to, sample())
 }
 
-fn tap(edit player: Hand, spot: Vector) -> Move? { drag(edit player, spot, spot) }
+fn tap(edit player: Hand, spot: Vector) -> Gesture? { drag(edit player, spot, spot) }
 
 test "a drag or two taps lay a twig between the nearest pegs" {
   var player = Hand()

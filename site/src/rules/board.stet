@@ -234,11 +234,10 @@ pub fn Board.move_end(edit self, twig: Side, to: Point) -> Refusal? {
   none
 }
 
-// The other pegs that the end at `twig.to` could be moved to.
-pub fn Board.targets_for_end(self, twig: Side) -> List<Point> {
-  require @has_twig(twig)
-
-  @without(twig).targets(twig.from).filter(to => to != twig.to)
+// The pegs that are offered while this one is held, for a new twig or for the end that it lifts.
+pub fn Board.offered(self, held: Point) -> List<Point> {
+  twig = @lifted_at(held) else return @targets(held)
+  @without(twig).targets(twig.from).filter(to => to != held)
 }
 
 // The circuit that passes her home.

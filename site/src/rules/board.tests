@@ -96,7 +96,7 @@ test "an end is lifted only when no twigs are left, and only from a peg that has
 
 test "moving an end is just like picking the twig up and laying the new one" {
   var played = board_with(two_crates(), [west_twig, east_twig])
-  expect played.targets_for_end(west_twig) == [point(25, 40)]
+  expect played.offered(west_twig.to) == [point(25, 40)]
   expect played.move_end(west_twig, point(25, 40)) is none
   expect played == board_with(two_crates(), [east_twig, side(40, 60, 25, 40)])
 }

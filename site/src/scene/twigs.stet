@@ -6,7 +6,7 @@ import ../rules/board { reach }
 import ../rules/vector { Vector }
 
 pub view Twigs() {
-  for twig in game.played.twigs key svg.polygon([twig.from, twig.to]) {
+  for twig in game.floor.twigs key svg.polygon([twig.from, twig.to]) {
     <g
       class="twig"
       class.pointed={game.player.twig_under(game.played) == twig}
@@ -78,7 +78,7 @@ pub view HintMark() {
 
 // A ring shows how far a twig can reach, and a line follows the pointer.
 pub view Draft() {
-  peg = game.held else return
+  peg = game.player.anchor(game.played) else return
   start = Vector.of(peg)
   end = if game.aim is some(twig) { Vector.of(twig.to) } else { game.player.spot else start }
   is_allowed = game.aim is some(twig) and game.targets.has(twig.to)

@@ -1,0 +1,124 @@
+// Page tests of moving the end of a twig.
+import test_tabs { BrowserTab, css, open_tab }
+import ./playing {
+  all_astray, choose, detail, floor, headline, label, lay, open_with, point_to, walk_to_the_end,
+}
+import ./rules/geometry { Point, point, side }
+
+with test_tabs
+
+const to_slat = side(115, 0, 118, 22)
+const prompt = "Choose a new peg for this end."
+
+fn drag(tab: BrowserTab, from: Point, to: Point) {
+  point_to(tab, F64(from.x), F64(from.y))
+  tab.pointer_down()
+  point_to(tab, F64(to.x), F64(to.y))
+  tab.pointer_up()
+}
+
+fn tap(tab: BrowserTab, peg: Point) { drag(tab, peg, peg) }
+
+test "with no twigs left, a drag moves an end, and one Undo takes it back" {
+  tab = open_with(1, [to_slat])
+  expect headline(tab) == "Her route passes 3 of 4 crumbs."
+  drag(tab, point(115, 0), point(114, 52))
+  expect floor(tab) == [label(side(118, 22, 114, 52))]
+  expect headline(tab) == "Her route passes all 4 crumbs." and detail(tab) == "You moved a twig."
+  walk_to_the_end(tab)
+  expect headline(tab) == "Home, with every crumb!"
+  tab.click("Undo")
+  expect floor(tab) == [label(to_slat)]
+  tab.click("Redo")
+  expect floor(tab) == [label(side(118, 22, 114, 52))]
+}
+
+test "Enter moves an end, and Tab stops only at the held peg and those that are offered" {
+  tab = open_with(1, [to_slat])
+  choose(tab, point(115, 0))
+  expect tab.count(css(".peg.target")) == 3 and tab.count(css(`.peg[tabindex="0"]`)) == 4
+  for peg in ["138, 0", "114, 52", "102, 52"] {
+    expect tab.count(css(`.target[tabindex="0"][aria-label="Peg at ` + peg + `"]`)) == 1
+  }
+
+  expect tab.attribute("Peg at 115, 0", "tabindex") == "0"
+  choose(tab, point(102, 52))
+  expect floor(tab) == [label(side(118, 22, 102, 52))]
+  walk_to_the_end(tab)
+  expect headline(tab) == "Home, with every crumb!"
+}
+
+test "two taps move an end to where the old twig would have been in the way" {
+  tab = open_with(12, all_astray)
+  tap(tab, point(128, 84))
+  tap(tab, point(118, 78))
+  expect floor(tab) == (all_astray[..3] + all_astray[4..] + [side(115, 100, 118, 78)]).map(label)
+}
+
+test "a moved twig is saved, other tabs show it, and the hints start again" {
+  set_time_limit(120s)
+  (first, second) = (open_with(12, all_astray), open_tab("/?cellar=12"))
+  for _ in 0..2 { first.click("Hint") }
+  expect first.count(css(".crossed")) == 1
+  drag(first, point(118, 66), point(118, 41))
+  moved = (all_astray[..2] + all_astray[3..] + [side(95, 54, 118, 41)]).map(label)
+  expect floor(first) == moved and floor(second) == moved
+  expect first.count(css(".crossed")) == 0
+  expect headline(first)
+    == "Her route passes all 8 crumbs, and 2 webs. Crumb 5 comes before crumb 2."
+  first.click("Hint")
+  expect detail(first) == "5 twigs have to go. Then lay 5."
+  first.reload()
+  expect floor(first) == moved
+}
+
+test "a twig's other end can be moved too" {
+  tab = open_with(12, all_astray)
+  drag(tab, point(95, 54), point(118, 41))
+  expect floor(tab) == (all_astray[..2] + all_astray[3..] + [side(118, 66, 118, 41)]).map(label)
+  expect headline(tab) == "Her route passes 2 of 8 crumbs, and 1 web."
+}
+
+test "a peg with two twigs lifts neither, and nor does one with none" {
+  tab = open_with(12, all_astray)
+  peg = each(point(130, 15), point(118, 41))
+  choose(tab, peg)
+  expect tab.attribute("Peg at {peg.x}, {peg.y}", "aria-pressed") == "true"
+  expect floor(tab) == all_astray.map(label) and tab.count(css(".peg.target")) == 0
+  expect detail(tab) != prompt
+}
+
+test "while a twig is left, a drag from a twig's end lays another" {
+  tab = open_with(7, [side(122, 88, 110, 65)])
+  drag(tab, point(110, 65), point(94, 88))
+  expect floor(tab) == [side(122, 88, 110, 65), side(110, 65, 94, 88)].map(label)
+}
+
+// Her dotted route, and the parts that are shaded.
+fn picture(tab: BrowserTab) -> (Text?, Int) {
+  (tab.attribute(css(".route"), "points"), tab.count(css(".shut-away")))
+}
+
+test "a held twig is off the floor, and hangs from its other peg, but the forecast stays" {
+  tab = open_tab("/?cellar=1")
+  bare = picture(tab)
+  lay(tab, [to_slat])
+  expect picture(tab) != bare and tab.count(css(".shut-away")) == 1
+  choose(tab, point(115, 0))
+  expect floor(tab).is_empty() and picture(tab) == bare
+  expect detail(tab) == prompt and tab.is_visible("0 twigs left")
+  expect tab.attribute(css(".reach"), "transform") == "translate(118.00,22.00)"
+
+  tab.focus("Peg at 114, 52")
+  expect tab.attribute(css(".draft.allowed"), "points") == "118.00,22.00 114.00,52.00"
+  expect headline(tab) == "Her route passes 3 of 4 crumbs."
+  aimed = picture(tab)
+  tab.press("enter")
+  expect aimed != bare and picture(tab) == aimed
+}
+
+test "the forecast still counts a twig whose end is held" {
+  tab = open_with(1, [side(118, 22, 114, 52)])
+  choose(tab, point(114, 52))
+  expect headline(tab) == "Her route passes all 4 crumbs." and tab.count(css(".stranded")) == 1
+}
