@@ -122,3 +122,83 @@ test "the forecast still counts a twig whose end is held" {
   choose(tab, point(114, 52))
   expect headline(tab) == "Her route passes all 4 crumbs." and tab.count(css(".stranded")) == 1
 }
+
+// The first cellar, with its twig crossed out and nothing to undo.
+fn with_cross_shown() -> BrowserTab {
+  tab = open_with(1, [to_slat])
+  tab.reload()
+  for _ in 0..2 { tab.click("Hint") }
+  tab
+}
+
+fn expect_no_change(tab: BrowserTab) {
+  expect floor(tab) == [label(to_slat)] and tab.count(css(".draft")) == 0
+  expect tab.is_disabled("Undo") and tab.count(css(".crossed")) == 1
+}
+
+test "an end that's put back isn't a step, and leaves the hint" {
+  tab = with_cross_shown()
+  choose(tab, point(115, 0))
+  expect floor(tab).is_empty()
+  each(
+    choose(tab, point(115, 0)),
+    tab.press("escape"),
+    tap(tab, point(115, 0)),
+    tap(tab, point(80, 60)),
+  )
+  expect_no_change(tab)
+  expect detail(tab) == "Pick up the twig that's crossed out."
+}
+
+test "an end goes back if it's dropped on its own peg, on the floor or outside the cellar" {
+  tab = with_cross_shown()
+  point_to(tab, 115, 0)
+  tab.pointer_down()
+  point_to(tab, 114, 52)
+  expect floor(tab).is_empty()
+  each(point_to(tab, 115, 0), point_to(tab, 80, 60), tab.hover("Cellars"))
+  tab.pointer_up()
+  expect_no_change(tab)
+}
+
+test "an end that's refused goes back, and the page says why" {
+  (peg, reason) = each(
+    (point(114, 72), "That's too far for a twig."),
+    (point(138, 30), "There's a wall there already."),
+    (point(118, 22), "A twig has to run from one peg to another."),
+  )
+  tab = with_cross_shown()
+  lay(tab, [side(115, 0, peg.x, peg.y)])
+  expect_no_change(tab)
+  expect detail(tab) == reason
+}
+
+test "a held end is never saved as missing, and she walks with it back in place" {
+  (first, second) = (open_with(1, [side(118, 22, 114, 52)]), open_tab("/?cellar=1"))
+  choose(first, point(114, 52))
+  expect floor(first).is_empty() and floor(second).size == 1
+  if each(false, true) { first.reload() }
+  walk_to_the_end(first)
+  expect headline(first) == "Home, with every crumb!" and floor(first) == floor(second)
+}
+
+test "an end is let go when another tab moves its twig" {
+  (first, second) = (open_with(1, [to_slat]), open_tab("/?cellar=1"))
+  choose(first, point(115, 0))
+  lay(second, [side(115, 0, 114, 52)])
+  choose(first, point(102, 52))
+  expect floor(first) == [label(side(118, 22, 114, 52))] and floor(second) == floor(first)
+  first.click("Undo")
+  expect floor(first) == [label(to_slat)] and floor(second) == floor(first)
+}
+
+test "the keys still work after a drag that began on the twig itself" {
+  tab = open_with(1, [to_slat])
+  point_to(tab, 115.6, 4.5)
+  tab.pointer_down()
+  point_to(tab, 114, 52)
+  expect floor(tab).is_empty()
+  tab.press("escape")
+  tab.pointer_up()
+  expect floor(tab) == [label(to_slat)]
+}

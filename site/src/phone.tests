@@ -28,6 +28,27 @@ test "a finger lays a twig, unless its touch is canceled" {
   expect tab.name_of(css(".twig")) == "Pick up the twig from 115, 100 to 114, 72"
 }
 
+// The finger lands on the twig itself, which then leaves the page.
+fn drag_end_along_jar(tab: BrowserTab) {
+  scale = tab.bounding_box(css(".stage")).width / 116.0
+  tab.finger_down(css(".stage"), 32.0 * scale, 122.0 * scale)
+  tab.finger_move(css(".stage"), 36.0 * scale, 116.0 * scale)
+  expect tab.count(css(".twig")) == 0
+  tab.finger_move(css(".stage"), 36.0 * scale, 110.0 * scale)
+}
+
+test "a finger moves an end, unless its touch is canceled" {
+  tab = open_phone("/")
+  drag_to_jar(tab)
+  tab.finger_up()
+  drag_end_along_jar(tab)
+  tab.cancel_touch()
+  expect tab.name_of(css(".twig")) == "Pick up the twig from 115, 100 to 114, 72"
+  drag_end_along_jar(tab)
+  tab.finger_up()
+  expect tab.name_of(css(".twig")) == "Pick up the twig from 115, 100 to 102, 72"
+}
+
 test "the fullest cellar fits the screen's width" {
   expect not open_phone("/?cellar=12").overflows_horizontally(css("html"))
 }

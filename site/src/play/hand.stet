@@ -12,7 +12,7 @@ const shortest_drag = 4.0
 // Unlike a hint's moves, these include moving an end. That twig is named from the peg that stays.
 pub type Gesture = lay(Side) | pick_up(Side) | move_end(twig: Side, to: Point)
 
-data Press { pointer: Int, origin: Vector, is_drag: Bool = false }
+data Press { pointer: Int, origin: Vector, is_drag: Bool = false, has_left_peg: Bool = false }
 
 pub type Hand {
   // The peg that a new twig starts from, or that a twig's end has been lifted from.
@@ -39,6 +39,7 @@ pub fn Hand.move_to(edit self, spot: Vector, played: Board) {
   if edit @pressed is some(press) and spot.distance(press.origin) > shortest_drag {
     press.is_drag = true
     if peg_near(press.origin, played) is some(peg) { @held = peg }
+    if peg_near(spot, played) != @held { press.has_left_peg = true }
   }
 }
 
@@ -55,8 +56,10 @@ pub fn Hand.release(edit self, pointer: Int, spot: Vector, played: Board) -> Ges
     return none
   }
 
-  // A drag that ends where it began was a clumsy tap, so the peg stays held.
-  if press.is_drag and (@held is none or @held == peg) { return none }
+  // A drag that ends where it began was a clumsy tap, so the peg stays held. But an end that was
+  // carried off and brought back is put down.
+  is_carried = press.has_left_peg and played.lifted_at(peg) is not none
+  if press.is_drag and (@held is none or (@held == peg and not is_carried)) { return none }
   @choose(peg, played)
 }
 

@@ -42,6 +42,17 @@ test "tapping a twig picks it up, but tapping its end holds that peg" {
   expect tap(edit player, at(76, 42)) is none and player.held == point(75, 40)
 }
 
+test "a drag that comes back to its peg keeps hold, unless it carried an end away" {
+  (is_full, goes_away) = (each(false, true), each(false, true))
+  played = board_with(two_crates(), if is_full { [east_twig, west_twig] } else { [west_twig] })
+  var player = Hand()
+  player.press(1, at(45, 40))
+  player.move_to(if goes_away { at(60, 40) } else { at(50, 40) }, played)
+  player.move_to(at(45, 40), played)
+  expect player.release(1, at(45, 40), played) is none
+  expect (player.held is none) == (is_full and goes_away)
+}
+
 test "a second finger calls a drag off" {
   var player = Hand()
   player.press(1, at(40, 60))
