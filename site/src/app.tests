@@ -23,7 +23,7 @@ test "a twig brings the jar's crumb onto her route, and there's no second twig" 
   expect tab.count(css(".crumb.stranded")) == 0 and tab.is_visible("0 twigs left")
 
   lay(tab, [side(92, 100, 102, 72)])
-  expect detail(tab) == "You have no twigs left. Tap one to pick it up."
+  expect detail(tab) == "You have no twigs left. Move the end of one, or tap it to pick it up."
   tab.press_in("Pick up the twig from 115, 100 to 114, 72", "enter")
   expect headline(tab) == "Her route passes 3 of 4 crumbs." and tab.count(css(".twig")) == 0
 }

@@ -1,8 +1,8 @@
 // Page tests of Hint and Do it.
 import test_tabs { BrowserTab, css, open_tab, wait }
 import ./playing {
-  all_astray, choose, deep_and_astray, detail, floor, half_done, headline, lay, one_astray, open_with,
-  walk_to_the_end,
+  all_astray, choose, deep_and_astray, detail, floor, half_done, headline, lay, one_astray,
+  open_with, walk_to_the_end,
 }
 import ./rules/geometry { point, side }
 

@@ -192,6 +192,12 @@ test "an end is let go when another tab moves its twig" {
   expect floor(first) == [label(to_slat)] and floor(second) == floor(first)
 }
 
+test "the help explains how to move an end" {
+  tab = open_tab("/")
+  tab.click("How to play")
+  expect tab.has_text(css(".help"), "With no twigs left, move the end of one")
+}
+
 test "the keys still work after a drag that began on the twig itself" {
   tab = open_with(1, [to_slat])
   point_to(tab, 115.6, 4.5)

@@ -1,6 +1,7 @@
 // Page tests of the layout in windows of other sizes.
 import test_tabs { BrowserTab, css, open_tab }
-import ./playing { all_astray, lay }
+import ./playing { all_astray, choose, detail, lay }
+import ./rules/geometry { point, side }
 
 with test_tabs
 
@@ -61,4 +62,10 @@ test "the longest words fit, and move neither the cellar nor the buttons" {
     tab.press(key)
     expect places(tab) == at_first
   }
+
+  choose(tab, point(118, 66))
+  expect places(tab) == at_first
+  choose(tab, point(118, 41))
+  lay(tab, [side(0, 25, 22, 0)])
+  expect detail(tab).starts_with("You have no twigs left.") and places(tab) == at_first
 }

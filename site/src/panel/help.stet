@@ -35,6 +35,10 @@ pub view Help(on.close) {
           "Drag between two pegs to lay a twig, or tap each in turn. Tap a twig to pick it up. "
           "Tab and Enter work too, and Escape lets go of a peg."
         </p>
+        <p>
+          "With no twigs left, move the end of one: drag it from a peg that has no other twig, "
+          "or tap that peg and then the new one."
+        </p>
         <shortcuts.Sheet commands={commands.keyed}/>
       </div>
     </div>

@@ -11,7 +11,7 @@ pub fn place_name(peg: Point) -> Text { "{peg.x}, {peg.y}" }
 pub fn span_name(twig: Side) -> Text { "from {place_name(twig.from)} to {place_name(twig.to)}" }
 
 pub table refused(refusal: Refusal) -> Str {
-  :none_left    => "You have no twigs left. Tap one to pick it up."
+  :none_left    => "You have no twigs left. Move the end of one, or tap it to pick it up."
   :not_on_pegs  => "A twig has to run from one peg to another."
   :too_long     => "That's too far for a twig."
   :along_wall   => "There's a wall there already."
