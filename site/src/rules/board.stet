@@ -85,6 +85,12 @@ pub spec fn Board.allows(self, twig: Side) -> Bool {
     and every other in @twigs { are_clear(twig, other) }
 }
 
+// Whether a twig could be laid with one that's on the floor out of the way.
+spec fn Board.allows_instead(self, twig: Side, gone: Side) -> Bool {
+  suits(@cellar, twig)
+    and every other in @twigs { other.is_same_wall(gone) or are_clear(twig, other) }
+}
+
 pub fn Board.new(take cellar: Cellar) -> Board {
   claim result.cellar == cellar and result.twigs.is_empty()
 
@@ -214,19 +220,42 @@ pub fn Board.targets(self, from: Point) -> List<Point> {
 
 // The twig whose end is lifted by taking hold of this peg. It's named from the peg that stays.
 pub fn Board.lifted_at(self, peg: Point) -> Side? {
+  claim (result is not none)
+    == (@twigs.size == @cellar.twig_count()
+      and @twigs.count(twig => twig.from == peg or twig.to == peg) == 1)
+  claim if result is some(twig) { @has_twig(twig) and twig.to == peg }
+
   if @twigs_left() > 0 { return none }
   [twig] = @twigs.filter(twig => twig.ends_at(peg)) else return none
   if twig.to == peg { twig } else { twig.flipped() }
 }
 
-pub fn Board.without(take self, twig: Side) -> Board {
-  @pick_up(twig)
-  self
+pub fn Board.without(self, twig: Side) -> Board {
+  require @has_twig(twig)
+  claim result.cellar == @cellar and result.twigs.size == @twigs.size - 1
+  claim result.twigs == @twigs.filter(other => not other.is_same_wall(twig))
+  claim every laid: Side { result.allows(laid) == @allows_instead(laid, twig) }
+
+  proof just_one_twig_goes(self, twig)
+  var rest = self
+  rest.pick_up(twig)
+  rest
 }
 
 // Moves the end that's at `twig.to`, or returns why it can't go to this peg.
 pub fn Board.move_end(edit self, twig: Side, to: Point) -> Refusal? {
   require @has_twig(twig)
+  spec laid = Side { from: twig.from, to }
+  claim (result is none) == (old self).allows_instead(laid, twig)
+  claim if result is none {
+    @twigs == (old @twigs).filter(other => not other.is_same_wall(twig)) + [laid]
+  } else {
+    identical(self, old self)
+  }
+
+  // Whatever happens, no twig is lost or gained, and no other twig changes.
+  claim @cellar == old @cellar and @twigs.size == old @twigs.size
+  claim every other in old @twigs { other.is_same_wall(twig) or @twigs.has(other) }
 
   var moved = @without(twig)
   if moved.lay(Side { from: twig.from, to }) is some(refusal) { return refusal }
@@ -234,8 +263,38 @@ pub fn Board.move_end(edit self, twig: Side, to: Point) -> Refusal? {
   none
 }
 
+// Moving an end gives the same board, or the same refusal, as picking the twig up and laying anew.
+pub proof fn moving_is_picking_up_and_laying(played: Board, twig: Side, to: Point) {
+  require played.has_twig(twig)
+  claim if by_moving(played, twig, to) returns moved and by_hand(played, twig, to) returns laid {
+    moved.1 == laid.1 and (moved.1 is not none or identical(moved.0, laid.0))
+  }
+}
+
+spec fn by_moving(played: Board, twig: Side, to: Point) -> (Board, Refusal?) {
+  require played.has_twig(twig)
+
+  var after = played
+  refusal = after.move_end(twig, to)
+  (after, refusal)
+}
+
+spec fn by_hand(played: Board, twig: Side, to: Point) -> (Board, Refusal?) {
+  var after = played
+  after.pick_up(twig)
+  refusal = after.lay(Side { from: twig.from, to })
+  (after, refusal)
+}
+
 // The pegs that are offered while this one is held, for a new twig or for the end that it lifts.
 pub fn Board.offered(self, held: Point) -> List<Point> {
+  claim every to: Point {
+    result.has(to) == match @lifted_at(held) {
+      some(twig) => to != held and @allows_instead(Side { from: twig.from, to }, twig)
+      none => @allows(Side { from: held, to })
+    }
+  }
+
   twig = @lifted_at(held) else return @targets(held)
   @without(twig).targets(twig.from).filter(to => to != held)
 }
