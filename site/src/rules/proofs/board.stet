@@ -85,9 +85,4 @@ proof fn just_one_twig_goes(played: Board, twig: Side) {
   claim played.twigs.filter(other => not other.is_same_wall(twig)).size == played.twigs.size - 1
 
   no_twig_is_there_twice(played)
-  at = played.twigs.find_where(other => other.is_same_wall(twig)) else return
-  (before, after) = (played.twigs[..at], played.twigs[at + 1..])
-  prove played.twigs == before + [played.twigs[at]] + after
-  filter_all(before, other => not other.is_same_wall(twig))
-  filter_all(after, other => not other.is_same_wall(twig))
 }
