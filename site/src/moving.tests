@@ -192,6 +192,17 @@ test "an end is let go when another tab moves its twig" {
   expect floor(first) == [label(to_slat)] and floor(second) == floor(first)
 }
 
+test "Undo, Clear and Do it let go of a held end, and are each one step" {
+  tab = open_with(1, [to_slat])
+  for _ in 0..2 { tab.click("Hint") }
+  choose(tab, point(115, 0))
+  (command, way_back) = each(("Undo", "Redo"), ("Clear", "Undo"), ("Do it", "Undo"))
+  tab.click(command)
+  expect tab.is_visible("1 twig left") and tab.count(css(".twig, .draft")) == 0
+  tab.click(way_back)
+  expect floor(tab) == [label(to_slat)]
+}
+
 test "the help explains how to move an end" {
   tab = open_tab("/")
   tab.click("How to play")
