@@ -65,8 +65,10 @@ These hold for any cellar and any twigs, and are about the functions that the pa
 - She walks all of her route, or as far as its first web. She collects exactly the crumbs on the sides that she walked, each once, in the order that she came to them.
 - She wins exactly when she has met no web and eaten every crumb, as they're numbered if the cellar is ordered.
 - Each twig merges two circuits or splits one, the board says rightly which, and no other circuit changes.
-- A twig is accepted exactly when there's one left, it joins two pegs at most 34 apart, it doesn't cross or set off along a wall or a twig, and it passes the measurements of open floor and of gaps. The twigs on the floor always meet those rules, and the pegs that are offered are just those that would be accepted.
+- A twig is accepted exactly when there's one left, it joins two pegs at most 34 apart, it doesn't cross or set off along a wall or a twig, and it passes the measurements of open floor and of gaps. The twigs on the floor always meet those rules, and the pegs that are offered for a new twig are just those that would be accepted.
 - A refused twig changes nothing, and picking one up removes no other twig or wall.
+- A peg lifts an end exactly when no twigs are left and just one twig ends there. The pegs that are then offered are just those, apart from the held one, that a twig could go to from its other end with it out of the way.
+- Moving an end gives the same board, or the same refusal, as picking the twig up and laying the new one. No other twig changes, none is lost or gained, and a refusal changes nothing.
 - A board's twigs can be laid again in any order, and each from either end. All are accepted, and her route is the same.
 - The forecast has all the crumbs, no web and nothing out of order exactly when her walk would win. It finds nothing out of order in an unordered cellar.
 - The search behind the hints finds every answer, and nothing else. The twigs that a hint counts lead to an answer, and no answer is fewer moves away.
@@ -90,7 +92,7 @@ Opening a cellar panics if one of its walls has no length, two leave a corner in
 - That each of the 100 cellars has between 3 and 25,040 answers, which all need all of its twigs.
 - Which answer and move are taken in a tie, and which two crumbs the forecast names.
 - That no cellar has changed, nor any twig or pair of twigs that it takes. cellars/pinned.txt has their fingerprints, and the page's own maps are compared with them too.
-- Everything on the page: the drawing and its layout, the words and counts, the mouse, keys and touch, Undo, saving and keeping two tabs in step. For hints, that's what each press shows, when they start again, and that only Do it changes the floor.
+- Everything on the page: the drawing and its layout, the words and counts, the mouse, keys and touch, Undo, saving and keeping two tabs in step. For hints, that's what each press shows, when they start again, and that only Do it changes the floor. For moving an end, it's which gesture moves it or puts it back, what's drawn while it's held, and that one Undo takes it back.
 
 No test listens to the chimes, or times a hint. By `stet profile`, the first press takes about 0.05 s in most cellars, and 0.3 s in the slowest, which is 57.
 
