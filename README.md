@@ -57,28 +57,40 @@ An answer is any set of twigs that the cellar accepts and that wins. A move lays
 
 ## What's proved
 
-These hold for any cellar and any twigs, and are about the functions that the page calls. The claims are in site/src/rules, apart from the last three, which are in play/game.stet and play/progress.stet.
+These hold for any cellar and any twigs. They're about the answers of the functions that the page calls, and not about what it then draws, says or stores. Only following the wall is proved always to end without a panic, so the rest hold whenever a call returns.
 
-- A board's walls are just the twigs, and the lines from corner to corner of its cellar's room and things.
+**Her walk.** A circuit is a loop of sides that following the wall leads round, and her route is the one that passes her home.
+
+- The walls that she follows are just the twigs, and the lines from corner to corner of the room and the things in it.
 - At a junction she takes the leftmost way, which is the next in turning order, and there's never a tie.
 - Her route starts at her home and always comes back there, with no side walked twice. Every side of every wall is on exactly one circuit.
 - She walks all of her route, or as far as its first web. She collects exactly the crumbs on the sides that she walked, each once, in the order that she came to them.
 - She wins exactly when she has met no web and eaten every crumb, as they're numbered if the cellar is ordered.
-- Each twig merges two circuits or splits one, the board says rightly which, and no other circuit changes.
-- A twig is accepted exactly when there's one left, it joins two pegs at most 34 apart, it doesn't cross or set off along a wall or a twig, and it passes the measurements of open floor and of gaps. The twigs on the floor always meet those rules, and the pegs that are offered for a new twig are just those that would be accepted.
-- A refused twig changes nothing, and picking one up removes no other twig or wall.
-- A peg lifts an end exactly when no twigs are left and just one twig ends there. The pegs that are then offered are just those, apart from the held one, that a twig could go to from its other end with it out of the way.
-- Moving an end gives the same board, or the same refusal, as picking the twig up and laying the new one. No other twig changes, none is lost or gained, and a refusal changes nothing.
-- A board's twigs can be laid again in any order, and each from either end. All are accepted, and her route is the same.
-- The forecast has all the crumbs, no web and nothing out of order exactly when her walk would win. It finds nothing out of order in an unordered cellar.
-- The search behind the hints finds every answer, and nothing else. The twigs that a hint counts lead to an answer, and no answer is fewer moves away.
-- A hint has no move to offer just when the twigs win. Otherwise its move picks up a twig that's there, or lays one that will be accepted. That leaves one fewer move to make, and no move does better, so following the hints wins in the fewest moves possible.
-- The same twigs get the same counts and the same move, in whatever order and from whichever end they were laid.
-- Asking for a hint never calls the code that makes a move, or that saves twigs.
-- Writing one cellar's entry in the saved progress leaves every other cellar's as it was.
-- The list of cellars goes down to the deepest one that it has to take in, by the rule above, and no further.
+- The forecast has all the crumbs, no web and nothing out of order exactly when her walk would win. It finds nothing out of order in an unordered cellar. The numbers that it gives for a losing route are only tested.
 
-The proofs stop at those functions' answers, and say nothing of what's drawn or stored. Only following the wall is proved always to end without a panic. The other claims cover the calls that return.
+**Twigs**
+
+- Each twig merges two circuits or splits one, the game knows which, and no other circuit changes.
+- A twig is accepted exactly when there's one left, it joins two pegs at most 34 apart, it doesn't cross or lie along a wall or a twig, it's on open floor, and it leaves no gap too narrow. How those last two are measured is only tested.
+- The twigs on the floor always meet those rules, and the pegs that are offered for a new twig are just those that would be accepted.
+- A refused twig changes nothing, and picking one up removes no other twig or wall.
+- The twigs on the floor can be laid again in any order, and each from either end. All are accepted, and her route is the same.
+- A peg lifts an end exactly when no twigs are left and just one twig ends there. The pegs that are then offered are those that a twig could go to from the peg that stayed, with the old twig out of the way. The held peg isn't offered.
+- Moving an end leaves the same twigs, or is refused for the same reason, as picking the twig up and laying the new one. No other twig changes, none is lost or gained, and a refusal changes nothing.
+
+**Hints.** Here a move lays or picks up one twig, so moving an end counts as two.
+
+- The search behind the hints finds every answer, and nothing else. The moves that a hint counts lead to an answer, and no answer is fewer moves away.
+- A hint offers a move unless the twigs already win. That move picks up a twig that's there, or lays one that will be accepted, and it leaves one fewer to make. So following the hints wins in the fewest moves possible.
+- The same twigs get the same counts and the same move, in whatever order and from whichever end they were laid.
+- Asking for a hint never saves any twigs. That it leaves the floor as it was is only tested.
+
+**Progress**
+
+- Changing what's remembered of one cellar leaves every other cellar's twigs and win as they were. Within one cellar, it's only tested that saving twigs keeps its win, and that saving a win keeps its twigs.
+- The list of cellars reaches the 13th, the one that's open, any that has twigs or a win, and the one after a win. It goes no further.
+
+The claims are in site/src/rules, apart from the last three, which are in play/game.stet and play/progress.stet.
 
 ## What's checked as it runs
 
