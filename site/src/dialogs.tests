@@ -1,0 +1,61 @@
+// Page tests of double clicks in a dialog, whose second half lands on the cellar behind it.
+import test_tabs { BrowserTab, css, wait }
+import ./playing { floor, headline, label, open_with }
+import ./rules/geometry { side }
+import ./rules/vector { Vector }
+
+with test_tabs
+
+const second_won = [side(34, 26, 45, 0), side(44, 44, 65, 56), side(132, 75, 160, 78)]
+const eighth_won = [side(0, 50, 31, 48), side(50, 43, 72, 56), side(90, 66, 114, 55)]
+
+// Clicks or taps whatever is at a pixel of the window.
+fn press_at(tab: BrowserTab, pixel: Vector, is_touch: Bool = false) {
+  layer = css(if tab.count(css("dialog")) == 0 { "html" } else { "dialog" })
+  box = tab.bounding_box(layer)
+  (x, y) = (pixel.x - box.x, pixel.y - box.y)
+  if is_touch {
+    tab.finger_down(layer, x, y)
+    tab.finger_up()
+  } else {
+    tab.point_at(layer, x, y)
+    tab.pointer_down()
+    tab.pointer_up()
+  }
+}
+
+fn middle_of(tab: BrowserTab, target: Str) -> Vector {
+  box = tab.bounding_box(target)
+  Vector { x: box.x + box.width / 2.0, y: box.y + box.height / 2.0 }
+}
+
+test "a double click on a cellar in the list opens it with all its twigs, and holds no peg" {
+  set_time_limit(120s)
+  tab = open_with(8, eighth_won)
+  tab.resize(1280, 720)
+  tab.visit("/?cellar=1")
+  tab.click("Cellars")
+  pixel = each(Vector { x: 584.0, y: 437.0 }, middle_of(tab, "8. The long way round"))
+  press_at(tab, pixel)
+  wait(each(80ms, 200ms))
+  press_at(tab, pixel)
+  expect floor(tab) == eighth_won.map(label) and tab.count(css(".draft")) == 0
+  expect headline(tab) == "Her route passes all 5 crumbs."
+  tab.reload()
+  expect floor(tab) == eighth_won.map(label) and headline(tab) == "Her route passes all 5 crumbs."
+}
+
+test "a double click closes the help and leaves the twigs, and a later click there picks one up" {
+  tab = open_with(2, second_won)
+  tab.resize(1920, 950)
+  tab.click("How to play")
+  pixel = Vector { x: 1244.0, y: 713.0 }
+  press_at(tab, pixel)
+  wait(80ms)
+  press_at(tab, pixel)
+  expect tab.count(css("dialog")) == 0 and floor(tab) == second_won.map(label)
+  wait(1s)
+  press_at(tab, pixel)
+  expect floor(tab) == second_won[..2].map(label)
+  expect headline(tab) == "Her route passes 4 of 5 crumbs."
+}
