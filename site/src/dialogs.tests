@@ -1,7 +1,7 @@
 // Page tests of double clicks in a dialog, whose second half lands on the cellar behind it.
 import test_tabs { BrowserTab, css, wait }
-import ./playing { floor, headline, label, open_with }
-import ./rules/geometry { side }
+import ./playing { all_astray, choose, floor, headline, label, open_with }
+import ./rules/geometry { point, side }
 import ./rules/vector { Vector }
 
 with test_tabs
@@ -58,4 +58,54 @@ test "a double click closes the help and leaves the twigs, and a later click the
   press_at(tab, pixel)
   expect floor(tab) == second_won[..2].map(label)
   expect headline(tab) == "Her route passes 4 of 5 crumbs."
+}
+
+// What's shown after some quick presses on an open dialog. Each lands a little to the last's right.
+fn after_presses(tab: BrowserTab, opener: Str, pixel: Vector, count: Int, is_touch: Bool) -> Text {
+  tab.visit("/?cellar=12")
+  if is_touch { choose(tab, point(118, 66)) }
+  tab.click(opener)
+  for i in 0..count {
+    press_at(
+      tab,
+      Vector { ..pixel, x: pixel.x + F64(i) * if is_touch { 9.0 } else { 1.0 } },
+      is_touch,
+    )
+    wait(150ms)
+  }
+
+  "{tab.screen()} {floor(tab)} {tab.count(css(".draft"))}"
+}
+
+test "wherever quick presses close a dialog, they do just what the first does" {
+  set_time_limit(120s)
+  (opener, is_touch) = (each("Cellars", "How to play"), each(false, true))
+  tab = open_with(12, all_astray)
+  tab.resize(1920, 950)
+  behind = [
+    label(all_astray[3]),
+    label(all_astray[5]),
+    "Peg at 36, 18",
+    "Peg at 0, 25",
+    "Peg at 118, 41",
+    "Clear",
+  ]
+  var pixels = behind.map(it => middle_of(tab, it))
+  tab.click(opener)
+  pixels.push(middle_of(tab, if opener == "Cellars" { "Close" } else { "Back to the cellar" }))
+  for pixel in pixels {
+    once = after_presses(tab, opener, pixel, 1, is_touch)
+    expect after_presses(tab, opener, pixel, 3, is_touch) == once
+  }
+}
+
+test "a press somewhere else works at once after a dialog closes, and so does one after Escape" {
+  is_touch = each(false, true)
+  tab = open_with(2, second_won)
+  tab.resize(1920, 950)
+  twig = middle_of(tab, label(second_won[1]))
+  tab.click("How to play")
+  each(press_at(tab, middle_of(tab, "Back to the cellar"), is_touch), tab.press("escape"))
+  press_at(tab, twig, is_touch)
+  expect floor(tab) == [second_won[0], second_won[2]].map(label)
 }
