@@ -22,6 +22,7 @@ The brief leaves the rest open, and these are this page's choices.
 
 - Each cellar has a set number of twigs. A twig joins two pegs at most 34 apart, on a floor of up to 160 by 100. It can't cross anything, or leave a gap that's too narrow for her. It makes no difference which twig is laid first, or from which end.
 - Tab skips the pegs that a twig can't go to.
+- A double click or double tap that closes a dialog does only what one click would. So the cellar ignores a press within half a second of a click on a dialog, if it's within 4 pixels of it, or 40 for a finger or a pen. It also ignores a slower one that the system counts as part of the same double click.
 - The floor that twigs have cut off from her is shaded, and no other. No cellar may allow a ring of islands round her home, since the floor outside it wouldn't be shaded.
 - A number always means the same cellar, which takes the same twigs, since twigs and wins are saved by it.
 - A web on a side that she walks stops her there, so it has to be shut away.

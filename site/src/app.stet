@@ -6,6 +6,7 @@ import ./panel/panel { Controls, Intro }
 import ./panel/picker { Picker }
 import ./play/chimes
 import ./play/commands
+import ./play/dialog_clicks
 import ./play/game
 import ./scene/stage { Stage }
 
@@ -20,7 +21,11 @@ fn press_key(event: KeyEvent) {
 }
 
 view Page() {
-  <div class="page dark" on.keydown={press_key(event)}>
+  <div
+    class="page dark"
+    on.keydown={press_key(event)}
+    on.pointerup={if @is_picking or @shows_help { dialog_clicks.remember(event) }}
+  >
     <TopBar/>
     <main>
       <Intro/>

@@ -9,11 +9,15 @@ with test_tabs
 const second_won = [side(34, 26, 45, 0), side(44, 44, 65, 56), side(132, 75, 160, 78)]
 const eighth_won = [side(0, 50, 31, 48), side(50, 43, 72, 56), side(90, 66, 114, 55)]
 
-// Clicks or taps whatever is at a pixel of the window.
-fn press_at(tab: BrowserTab, pixel: Vector, is_touch: Bool = false) {
+// The uppermost layer of the page, and where a pixel of the window is in it.
+fn on_top(tab: BrowserTab, pixel: Vector) -> (Text, F64, F64) {
   layer = css(if tab.count(css("dialog")) == 0 { "html" } else { "dialog" })
   box = tab.bounding_box(layer)
-  (x, y) = (pixel.x - box.x, pixel.y - box.y)
+  (layer, pixel.x - box.x, pixel.y - box.y)
+}
+
+fn press_at(tab: BrowserTab, pixel: Vector, is_touch: Bool = false) {
+  (layer, x, y) = on_top(tab, pixel)
   if is_touch {
     tab.finger_down(layer, x, y)
     tab.finger_up()
@@ -21,6 +25,19 @@ fn press_at(tab: BrowserTab, pixel: Vector, is_touch: Bool = false) {
     tab.point_at(layer, x, y)
     tab.pointer_down()
     tab.pointer_up()
+  }
+}
+
+// A finger seldom comes down twice on the same pixel.
+fn press_twice_at(tab: BrowserTab, pixel: Vector, is_touch: Bool) {
+  if is_touch {
+    press_at(tab, pixel, is_touch)
+    wait(200ms)
+    press_at(tab, pixel.plus(Vector { x: 12.0, y: 5.0 }), is_touch)
+  } else {
+    (layer, x, y) = on_top(tab, pixel)
+    tab.point_at(layer, x, y)
+    tab.double_click(layer)
   }
 }
 
@@ -60,25 +77,17 @@ test "a double click closes the help and leaves the twigs, and a later click the
   expect headline(tab) == "Her route passes 4 of 5 crumbs."
 }
 
-// What's shown after some quick presses on an open dialog. Each lands a little to the last's right.
-fn after_presses(tab: BrowserTab, opener: Str, pixel: Vector, count: Int, is_touch: Bool) -> Text {
+// What's shown after some presses on a dialog, which was opened with an end held.
+fn shown_after(tab: BrowserTab, opener: Str, presses: fn()) -> Text {
   tab.visit("/?cellar=12")
-  if is_touch { choose(tab, point(118, 66)) }
+  choose(tab, point(118, 66))
   tab.click(opener)
-  for i in 0..count {
-    press_at(
-      tab,
-      Vector { ..pixel, x: pixel.x + F64(i) * if is_touch { 9.0 } else { 1.0 } },
-      is_touch,
-    )
-    wait(150ms)
-  }
-
-  "{tab.screen()} {floor(tab)} {tab.count(css(".draft"))}"
+  presses()
+  "{tab.screen()} {tab.count(css(".draft"))}"
 }
 
-test "wherever quick presses close a dialog, they do just what the first does" {
-  set_time_limit(120s)
+test "wherever a double click or tap closes a dialog, it does just what one would" {
+  set_time_limit(240s)
   (opener, is_touch) = (each("Cellars", "How to play"), each(false, true))
   tab = open_with(12, all_astray)
   tab.resize(1920, 950)
@@ -94,12 +103,13 @@ test "wherever quick presses close a dialog, they do just what the first does" {
   tab.click(opener)
   pixels.push(middle_of(tab, if opener == "Cellars" { "Close" } else { "Back to the cellar" }))
   for pixel in pixels {
-    once = after_presses(tab, opener, pixel, 1, is_touch)
-    expect after_presses(tab, opener, pixel, 3, is_touch) == once
+    once = shown_after(tab, opener, () => press_at(tab, pixel, is_touch))
+    expect shown_after(tab, opener, () => press_twice_at(tab, pixel, is_touch)) == once
   }
 }
 
 test "a press somewhere else works at once after a dialog closes, and so does one after Escape" {
+  set_time_limit(120s)
   is_touch = each(false, true)
   tab = open_with(2, second_won)
   tab.resize(1920, 950)

@@ -34,6 +34,8 @@ pub fn Hand.press(edit self, pointer: Int, spot: Vector) {
   @spot = spot
 }
 
+pub fn Hand.forget_press(edit self) { @pressed = none }
+
 pub fn Hand.move_to(edit self, spot: Vector, played: Board) {
   @spot = spot
   if edit @pressed is some(press) and spot.distance(press.origin) > shortest_drag {

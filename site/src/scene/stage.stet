@@ -1,6 +1,7 @@
 // The whole picture of a cellar. It's in layers, so that what moves doesn't repaint what doesn't.
 import ../drawing/svg
 import ../drawing/trail { Trail }
+import ../play/dialog_clicks
 import ../play/game
 import ../play/walk
 import ../rules/vector { Vector, beside }
@@ -24,13 +25,24 @@ fn spot_of(event: PointerEvent) -> Vector {
   Vector { x: across * svg.width - svg.margin, y: down * svg.height - svg.margin }
 }
 
+fn press(event: PointerEvent) {
+  if dialog_clicks.is_continued_by(event) { return }
+  if event.button == 0 { game.press(event.id, spot_of(event)) } else { game.let_go() }
+}
+
+// A slow double click shows itself only after its press has begun. Nor may one take the focus.
+fn ignore_if_for_dialog(event: PointerEvent) {
+  if not dialog_clicks.is_continued_by(event) { return }
+  game.forget_press()
+  event.prevent_default()
+}
+
 pub view Stage() {
   <div
     class="stage"
     tabindex="-1"
-    on.pointerdown={
-      if event.button == 0 { game.press(event.id, spot_of(event)) } else { game.let_go() }
-    }
+    on.pointerdown={press(event)}
+    on.mousedown={ignore_if_for_dialog(event)}
     on.pointermove={game.point_at(spot_of(event))}
     on.pointerup={game.release(event.id, spot_of(event))}
     on.pointercancel={game.let_go()}
