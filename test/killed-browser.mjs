@@ -1,0 +1,46 @@
+#!/usr/bin/env node
+// What's five seconds old outlasts a browser that's killed.
+import assert from "node:assert/strict";
+import { sleep, startBrowser, until } from "./support/chromium.mjs";
+
+const twigs = ["34,26 to 45,0", "44,44 to 65,56", "132,75 to 160,78"];
+
+async function crash(browser, profile) {
+  await sleep(5000);
+  await browser.kill();
+  return startBrowser(profile);
+}
+
+// The floor comes to have these twigs, as if it had opened with them.
+async function expectRecovered(tab, wanted) {
+  await until(async () => (await tab.twigs()).join() === wanted.join());
+  assert.deepEqual(await tab.twigs(), wanted);
+  assert.deepEqual(await tab.texts(".report span"), ["Drag between two pegs, or tap each in turn."]);
+  assert.deepEqual((await tab.texts(".tools :disabled")).slice(0, 2), ["Undo", "Redo"]);
+}
+
+async function solved(tab) {
+  await tab.press("Cellars");
+  return tab.texts("a.solved .name");
+}
+
+// Chromium writes its first change after five seconds, and then waits a minute.
+async function twigsAndAWin() {
+  let browser = startBrowser("winner");
+  let tab = await browser.openTab("/?cellar=2");
+  await tab.lay(twigs[0]);
+  for (const twig of twigs.slice(1)) {
+    await sleep(6000);
+    await tab.lay(twig);
+  }
+
+  await tab.press("Let her walk");
+  await tab.press("Skip to the end");
+  browser = await crash(browser, "winner");
+  tab = await browser.openTab("/?cellar=2");
+  await expectRecovered(tab, twigs);
+  assert.deepEqual(await solved(tab), ["2. Stepping stones"]);
+  await browser.kill();
+}
+
+await twigsAndAWin();
