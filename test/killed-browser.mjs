@@ -43,4 +43,21 @@ async function twigsAndAWin() {
   await browser.kill();
 }
 
-await twigsAndAWin();
+// A browser that's restarted may open several tabs at once.
+async function aClearInTwoTabs() {
+  let browser = startBrowser("tidier");
+  const tab = await browser.openTab("/?cellar=2");
+  await tab.lay(...twigs);
+  await sleep(6000);
+  await tab.press("Clear");
+  browser = await crash(browser, "tidier");
+  const tabs = await Promise.all([1, 2].map(() => browser.openTab("/?cellar=2")));
+  for (const tab of tabs) await expectRecovered(tab, []);
+
+  await tabs[1].lay(twigs[0]);
+  await until(() => tabs[0].has(".twig"));
+  assert.deepEqual(await tabs[0].texts(".report span"), ["The twigs were moved in another tab."]);
+  await browser.kill();
+}
+
+await Promise.all([twigsAndAWin(), aClearInTwoTabs()]);

@@ -1,5 +1,5 @@
 // Page tests of going from cellar to cellar, and of what's remembered.
-import test_tabs { css, open_tab, wait }
+import test_tabs { TabStorageArea, css, open_tab, wait }
 import ./cellars/pinned { published_cellar }
 import ./cellars/stairs { cellar_at }
 import ./playing { choose, headline, lay, walk_to_the_end }
@@ -88,7 +88,7 @@ test "someone who has solved every cellar can still choose any of them" {
   set_time_limit(120s)
   tab = open_tab("/")
   visits = List.filled_by(100, i => `{"is_solved":true,"depth":` + "{i + 1}" + `}`)
-  tab.store(:local, "one-feeler", `{"visits":[` + visits.join(",") + `]}`)
+  tab.store(:unsent, "one-feeler", `{"visits":[` + visits.join(",") + `]}`)
   tab.visit("/")
   tab.click("Cellars")
   expect tab.count(css("a.solved")) == 100
@@ -118,7 +118,7 @@ test "a saved twig that breaks the rules is left out" {
   too_long = `{"from":{"x":0,"y":0},"to":{"x":114,"y":72}}`
   sound = `{"from":{"x":115,"y":100},"to":{"x":114,"y":72}}`
   tab.store(
-    :local,
+    :unsent,
     "one-feeler",
     `{"visits":[{"depth":1,"twigs":[` + too_long + "," + sound + `]}]}`,
   )
@@ -147,13 +147,14 @@ test "the page digs the published cellars, as their maps show" {
 
 test "progress that can't be read starts afresh, and its text is kept" {
   tab = open_tab("/?cellar=1")
-  tab.store(:local, "one-feeler", "gnawed by mice")
+  area = each(TabStorageArea.local, TabStorageArea.unsent)
+  tab.store(area, "one-feeler", "gnawed by mice")
   tab.reload()
   expect tab.is_visible("1 twig left")
   lay(tab, [side(115, 100, 114, 72)])
   tab.reload()
   expect tab.is_visible("0 twigs left")
-  expect tab.stored(:local, "one-feeler.unread") == "gnawed by mice"
+  expect tab.stored(area, "one-feeler.unread") == "gnawed by mice"
 }
 
 test "Undo doesn't outlast a visit" {

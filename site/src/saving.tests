@@ -1,8 +1,9 @@
-// Page tests of what outlasts a crash.
+// Page tests of what outlasts a crash, or a new version of the page.
 import random
 import test_tabs { BrowserTab, TabStorageArea, css, open_blank_tab, open_tab, wait }
 import ./cellars/stairs { cellar_at }
 import ./playing { detail, floor, label, lay, walk_to_the_end }
+import ./rules/geometry { side }
 
 with test_tabs
 
@@ -75,4 +76,33 @@ test "whatever a crash takes, the page ends up just as a reload would have left 
       expect shown(tab) == reloaded
     }
   }
+}
+
+const to_jar = side(118, 22, 114, 52)
+const to_stone = side(34, 26, 45, 0)
+
+// The earlier page wrote this, after a win in cellar 1 and one twig in cellar 2.
+const earlier_save = `{"visits":[`
+  + `{"depth":1,"twigs":[{"from":{"x":118,"y":22},"to":{"x":114,"y":52}}],"is_solved":true},`
+  + `{"depth":2,"twigs":[{"from":{"x":34,"y":26},"to":{"x":45,"y":0}}],"is_solved":false}]}`
+
+fn open_after_earlier_page() -> BrowserTab {
+  tab = open_blank_tab()
+  tab.store(:local, "one-feeler", earlier_save)
+  tab.store(:local, "one-feeler-sound", "false")
+  tab.visit("/")
+  tab
+}
+
+test "what the earlier page saved is kept, and a twig of its that's cleared stays away" {
+  tab = open_after_earlier_page()
+  expect tab.address() == "/?cellar=2" and floor(tab) == [label(to_stone)]
+  expect tab.is_disabled("Undo") and tab.is_visible("Turn sound on")
+  tab.click("Clear")
+  tab.reload()
+  expect floor(tab).is_empty()
+  tab.visit("/?cellar=1")
+  expect floor(tab) == [label(to_jar)]
+  tab.click("Cellars")
+  expect tab.texts(css("a.solved .name")) == ["1. The jam jar"]
 }

@@ -37,7 +37,7 @@ const other_way = side(92, 100, 102, 72)
 fn lay_unheard(tab: BrowserTab) {
   twig = `{"from":{"x":92,"y":100},"to":{"x":102,"y":72}}`
   tab.store(
-    :local,
+    :unsent,
     "one-feeler",
     `{"visits":[{"depth":1,"twigs":[` + twig + `]}]}`,
     is_heard: false,

@@ -8,7 +8,9 @@ import ./walk
 const lowest_hertz = 392.0
 const pentatonic = [0, 2, 4, 7, 9]
 
-live setting = storage.slot("one-feeler-sound", true)
+// Only :unsent outlasts a killed browser. Earlier versions of the page saved in :local.
+live earlier = storage.slot("one-feeler-sound", true)
+live setting = storage.slot("one-feeler-sound", @earlier.value, area: :unsent)
 pub live is_on = @setting.value
 
 // A browser allows sound only after a click or a key press, so this is made for the first note.

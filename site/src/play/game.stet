@@ -67,16 +67,22 @@ task follow_address {
 live saved_twigs = progress.twigs_in(@depth)
 
 // Each move saves all the twigs, so a tab that fell behind would erase what another had laid.
-// Catching up is a step that Undo can take back.
+// Catching up is a step that Undo can take back, unless it's with what a crash had taken.
 task follow_other_tabs {
   restart on @saved_twigs
 
   saved = Board.with_twigs(@played.cellar, @saved_twigs)
   if saved.twigs == @played.twigs { return }
-  @history.record(@played)
+  if progress.is_older_than_page() {
+    @history.clear()
+    start_afresh("")
+  } else {
+    @history.record(@played)
+    start_afresh("The twigs were moved in another tab.")
+  }
+
   @played = saved
   @shown = none
-  start_afresh("The twigs were moved in another tab.")
 }
 
 task record_win {

@@ -8,10 +8,24 @@ import ../rules/geometry { Side }
 data Visit { depth: Int, twigs: List<Side> = [], is_solved: Bool = false }
 Visit is Json
 
-data Diary { visits: List<Visit> = [] }
+data Diary { visits: List<Visit> = [], saved_at: Moment? = none }
 Diary is Json
 
-live diary = storage.slot("one-feeler", Diary {})
+// Only :unsent outlasts a killed browser. Earlier versions of the page saved in :local.
+live earlier = storage.slot("one-feeler", Diary {})
+live diary = storage.slot("one-feeler", @earlier.value, area: :unsent)
+
+var opened_at = Clock.now()
+
+// What a crash took comes back as another tab's move does, but it's older than the page.
+pub fn is_older_than_page() -> Bool { (@diary.value.saved_at else Moment.epoch()) < @opened_at }
+
+// A save is what moves unreadable text to "one-feeler.unread", and nothing else saves there now.
+task set_aside_unreadable {
+  run while @earlier.is_unreadable
+
+  @earlier.set(Diary { saved_at: Clock.now() })
+}
 
 // A tab that's frozen, or kept for the Back button, doesn't hear of what other tabs save.
 task catch_up {
@@ -78,10 +92,13 @@ pub fn first_unsolved() -> Depth {
   1
 }
 
-pub fn save_twigs(depth: Int, twigs: [Side]) {
-  @diary.change(it => it.write(Visit { ..it.visit_to(depth), twigs }))
+fn save(depth: Int, changed: pure fn(Visit) -> Visit) {
+  now = Clock.now()
+  @diary.change(it => {
+    it.write(changed(it.visit_to(depth)))
+    it.saved_at = now
+  })
 }
 
-pub fn mark_solved(depth: Int) {
-  @diary.change(it => it.write(Visit { ..it.visit_to(depth), is_solved: true }))
-}
+pub fn save_twigs(depth: Int, twigs: [Side]) { save(depth, visit => Visit { ..visit, twigs }) }
+pub fn mark_solved(depth: Int) { save(depth, visit => Visit { ..visit, is_solved: true }) }
