@@ -38,7 +38,7 @@ The brief leaves the rest open, and these are this page's choices.
 - A change that's five seconds old outlasts a browser that's killed. That goes for twigs, wins and the sound's switch, and it needs the browser's IndexedDB. Without that, a crash can take the last minute.
 - What a crash took comes back a moment after the page opens. It isn't a move, so the page says nothing, and there's nothing to undo. A move that's made in that moment is kept in its place, and an address that names no cellar has chosen one by then, so it may open one that was just solved.
 - Two windows that save within a few milliseconds of each other may lose one change, even in different cellars.
-- What an earlier version of the page saved is kept.
+- What an earlier version of the page saved is kept, and so is whatever a tab that still has that version goes on to save. Such a tab doesn't see this version's changes.
 - Saved progress that can't be read starts afresh, or from what an earlier version saved. Its text is kept under a key that ends in `one-feeler.unread`.
 
 ### Moving the end of a twig

@@ -60,4 +60,27 @@ async function aClearInTwoTabs() {
   await browser.kill();
 }
 
+// The earlier page's first save reaches the disk, but its second hasn't when this page opens.
+async function justAfterTheEarlierPage(profile, added) {
+  let browser = startBrowser(profile);
+  let tab = await browser.openTab("/elsewhere");
+  const save = visits => tab.run(text => localStorage.setItem("one-feeler", text), `{"visits":[${visits}]}`);
+  const first = `{"from":{"x":34,"y":26},"to":{"x":45,"y":0}}`;
+  const second = `{"from":{"x":44,"y":44},"to":{"x":65,"y":56}}`;
+  await save(`{"depth":2,"twigs":[${first}]}`);
+  await sleep(6000);
+  await save(`{"depth":1,"is_solved":true},{"depth":2,"twigs":[${first},${second}]}`);
+  tab = await browser.openTab("/?cellar=2");
+  await tab.lay(...added);
+  for (const _ of ["once", "again"]) {
+    browser = await crash(browser, profile);
+    tab = await browser.openTab("/?cellar=2");
+    await expectRecovered(tab, [...twigs.slice(0, 2), ...added]);
+    assert.deepEqual(await solved(tab), ["1. The jam jar"]);
+  }
+
+  await browser.kill();
+}
+
 await Promise.all([twigsAndAWin(), aClearInTwoTabs()]);
+await Promise.all([justAfterTheEarlierPage("idle", []), justAfterTheEarlierPage("busy", [twigs[2]])]);

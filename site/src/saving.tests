@@ -106,3 +106,32 @@ test "what the earlier page saved is kept, and a twig of its that's cleared stay
   tab.click("Cellars")
   expect tab.texts(css("a.solved .name")) == ["1. The jam jar"]
 }
+
+test "a tab that still has the earlier page loses no move, and brings back no twig that was cleared" {
+  tab = open_after_earlier_page()
+  tab.click("Clear")
+  tab.visit("/?cellar=1")
+  is_heard = each(false, true)
+  tab.store(:local, "one-feeler", earlier_save.replace("114", "102"), is_heard: is_heard)
+  if not is_heard { tab.reload() }
+  expect floor(tab) == [label(side(118, 22, 102, 52))]
+  tab.click("Clear")
+  for depth in 1..=2 {
+    tab.visit("/?cellar={depth}")
+    expect floor(tab).is_empty()
+  }
+}
+
+test "what the earlier page saved is still there when storage is full" {
+  tab = open_blank_tab()
+  tab.store(:local, "one-feeler", earlier_save)
+  tab.set_storage_full(true)
+  tab.visit("/")
+  expect floor(tab) == [label(to_stone)]
+  tab.set_storage_full(false)
+  tab.click("Clear")
+  tab.reload()
+  expect floor(tab).is_empty()
+  tab.visit("/?cellar=1")
+  expect floor(tab) == [label(to_jar)]
+}

@@ -23,7 +23,7 @@ const server = createServer((request, response) => {
   try {
     response.end(readFileSync(join(process.env.SITE, file)));
   } catch {
-    response.end("<title>Elsewhere</title>");
+    response.end(`<p class="elsewhere">This is not the game.`);
   }
 });
 server.listen(port, "127.0.0.1").unref();
@@ -108,7 +108,7 @@ class Tab {
 
   async visit(address) {
     await this.send("Page.navigate", { url: `http://127.0.0.1:${port}${address}` });
-    await until(() => this.has(".stage"));
+    await until(() => this.has(".stage, .elsewhere"));
   }
 
   has(selector) {

@@ -15,10 +15,33 @@ Diary is Json
 live earlier = storage.slot("one-feeler", Diary {})
 live diary = storage.slot("one-feeler", @earlier.value, area: :unsent)
 
+// As much of `earlier` as has been taken in. It's in :local too, so a crash sets both back alike.
+const taken_in_key = "one-feeler-taken-in"
+
 var opened_at = Clock.now()
 
 // What a crash took comes back as another tab's move does, but it's older than the page.
 pub fn is_older_than_page() -> Bool { (@diary.value.saved_at else Moment.epoch()) < @opened_at }
+
+// A tab that still has an earlier version of the page may save at any time.
+task follow_earlier {
+  restart on @earlier.value
+
+  take_in_earlier()
+}
+
+fn take_in_earlier() {
+  @earlier.read_again()
+  before = json.try_decode<Diary>(Storage.get(:local, taken_in_key) else "") else Diary {}
+  after = @earlier.value
+  if before == after or not Storage.set(:local, taken_in_key, json.encode(after)) { return }
+  @diary.change(it => {
+    it.take_in(before, after)
+
+    // A slot doesn't save a value that's the same as its default.
+    it.saved_at = it.saved_at else Moment.epoch()
+  })
+}
 
 // A save is what moves unreadable text to "one-feeler.unread", and nothing else saves there now.
 task set_aside_unreadable {
@@ -32,6 +55,7 @@ task catch_up {
   loop {
     await Window.wait_for(["visibilitychange"])
     @diary.read_again()
+    @earlier.read_again()
   }
 }
 
@@ -49,6 +73,44 @@ fn Diary.write(edit self, take visit: Visit) {
 
   @visits.retain(other => other.depth != visit.depth)
   @visits.push(visit)
+}
+
+// Takes the wins of another diary, and the twigs that it has changed since it was `before`.
+fn Diary.take_in(edit self, before: Diary, after: Diary) {
+  claim every depth: Int {
+    @visit_to(depth).is_solved
+      == ((old self).visit_to(depth).is_solved or after.visit_to(depth).is_solved)
+  }
+
+  claim every depth: Int {
+    @visit_to(depth).twigs
+      == if after.has_moved(depth, before) {
+        after.visit_to(depth).twigs
+      } else {
+        (old self).visit_to(depth).twigs
+      }
+  }
+
+  for i, visit in after.visits {
+    invariant every depth: Int {
+      is_done = after.visits[..i].any(done => done.depth == depth)
+      @visit_to(depth).twigs
+        == if is_done and after.has_moved(depth, before) {
+          after.visit_to(depth).twigs
+        } else {
+          (old self).visit_to(depth).twigs
+        }
+    }
+
+    (ours, theirs) = (@visit_to(visit.depth), after.visit_to(visit.depth))
+    twigs = if after.has_moved(visit.depth, before) { theirs.twigs } else { ours.twigs }
+    @write(Visit { depth: visit.depth, twigs, is_solved: ours.is_solved or theirs.is_solved })
+  }
+}
+
+fn Diary.has_moved(self, depth: Int, before: Diary) -> Bool {
+  @visits.any(visit => visit.depth == depth)
+    and @visit_to(depth).twigs != before.visit_to(depth).twigs
 }
 
 // The list of cellars goes down to this one, so the deep ones appear as they're reached.
@@ -93,6 +155,8 @@ pub fn first_unsolved() -> Depth {
 }
 
 fn save(depth: Int, changed: pure fn(Visit) -> Visit) {
+  // If storage was full until now, taking in later would put old twigs over these.
+  take_in_earlier()
   now = Clock.now()
   @diary.change(it => {
     it.write(changed(it.visit_to(depth)))
