@@ -1,3 +1,4 @@
+import random
 import ../rules/geometry { point }
 import ../rules/samples { board_with, east_twig, two_crates, west_twig }
 
@@ -60,4 +61,36 @@ test "a second finger calls a drag off" {
   player.press(2, at(25, 40))
   expect player.release(1, at(45, 40), sample()) is none
   expect player.release(2, at(25, 40), sample()) is none and player.held is none
+}
+
+// A floor where a twig can be laid, and one where an end is lifted.
+const floors: List<List<Side>> = [[east_twig], [east_twig, west_twig]]
+
+fn holding(peg: Point, played: Board) -> Hand {
+  var player = Hand()
+  _ = player.choose(peg, played)
+  player
+}
+
+test "whatever is held, a press that stays on another peg is a tap there, and keeps its aim" {
+  played = board_with(two_crates(), each(floors))
+  var rng = random.new(1)
+  for held in played.cellar.pegs() {
+    for peg in played.cellar.pegs().filter(it => it != held) {
+      path = List.filled_by(4, _ => {
+        Vector.of(peg).plus(Vector.at_angle(rng.float() * 6.3).times(rng.float() * 6.9))
+      })
+
+      var player = holding(held, played), tapper = holding(held, played)
+      player.press(1, path[0])
+      offered = player.aim(played)
+      for spot in path {
+        player.move_to(spot, played)
+        expect player.aim(played) == offered
+      }
+
+      expect player.release(1, path[3], played) == tapper.choose(peg, played)
+      expect player.held is none
+    }
+  }
 }
