@@ -40,18 +40,20 @@ pub fn Hand.move_to(edit self, spot: Vector, played: Board) {
   @spot = spot
   if edit @pressed is some(press) and spot.distance(press.origin) > shortest_drag {
     press.is_drag = true
-    if peg_near(press.origin, played) is some(peg) { @held = peg }
-    if peg_near(spot, played) != @held { press.has_left_peg = true }
+    start = peg_near(press.origin, played) else @held
+    if peg_near(spot, played) != start { press.has_left_peg = true }
+
+    // Until it leaves its peg, this may be a clumsy tap that finishes what's in hand.
+    if @held is none or press.has_left_peg { @held = start }
   }
 }
 
 pub fn Hand.leave(edit self) { @spot = none }
 
 pub fn Hand.release(edit self, pointer: Int, spot: Vector, played: Board) -> Gesture? {
-  press = try @pressed
-  if press.pointer != pointer { return none }
-  @pressed = none
-  @spot = spot
+  if @pressed?.pointer != pointer { return none }
+  @move_to(spot, played)
+  press = try @pressed.take()
   if not press.is_drag and @twig_under(played) is some(twig) { return :pick_up(twig) }
   peg = peg_near(spot, played) else {
     @held = none
