@@ -1,4 +1,4 @@
-// Page tests of a second press that slides, by mouse and by touch.
+// Page tests of a press that slides or drags after a tap, by mouse and by touch.
 import test_tabs { BrowserTab, css }
 import ./playing { detail, floor, headline, label, open_with, point_to }
 import ./rules/geometry { side }
@@ -56,4 +56,26 @@ test "a second tap that slides moves an end, and one Undo takes it back" {
   expect floor(tab) == [label(to_jar)] and detail(tab) == "You moved a twig."
   tab.click("Undo")
   expect floor(tab) == [label(to_slat)]
+}
+
+test "with an end lifted, a drag from the peg that stayed moves that end" {
+  (tab, is_touch) = (open_with(1, [to_slat]), each(false, true))
+  tap(tab, is_touch, (115, 0))
+  stroke(tab, is_touch, (118, 22), (114, 52))
+  expect floor(tab) == [label(to_jar)] and detail(tab) == "You moved a twig."
+  tab.click("Undo")
+  expect floor(tab) == [label(to_slat)]
+}
+
+test "with nothing held, that drag lifts the end that it starts from" {
+  tab = open_with(1, [to_slat])
+  stroke(tab, false, (118, 22), (114, 52))
+  expect floor(tab) == [label(to_slat)] and detail(tab) == "That's too far for a twig."
+}
+
+test "with a bare peg held, that drag lays a twig from where it starts" {
+  tab = open_with(1, [])
+  tap(tab, false, (115, 0))
+  stroke(tab, false, (118, 22), (114, 52))
+  expect floor(tab) == [label(to_jar)]
 }
