@@ -94,3 +94,22 @@ test "whatever is held, a press that stays on another peg is a tap there, and ke
     }
   }
 }
+
+test "a drag from where the line starts ends as a tap would, and any other starts afresh" {
+  played = board_with(two_crates(), each(floors))
+  pegs = played.cellar.pegs()
+  for held in pegs {
+    for from in pegs {
+      for to in pegs.filter(it => it != from).map(it => Vector.of(it)) + [at(60, 10)] {
+        var player = holding(held, played)
+        var tapper = holding(if player.anchor(played) == from { held } else { from }, played)
+        player.press(1, Vector.of(from))
+        player.move_to(to, played)
+        tapper.press(1, to)
+        expect player.aim(played) == tapper.aim(played)
+        expect player.release(1, to, played) == tapper.release(1, to, played)
+        expect player.held is none
+      }
+    }
+  }
+}
