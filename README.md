@@ -21,7 +21,7 @@ It's written in Stet, whose pages are experimental. It has only been tried in Ch
 The brief leaves the rest open, and these are this page's choices.
 
 - Each cellar has a set number of twigs. A twig joins two pegs at most 34 apart, on a floor of up to 160 by 100. It can't cross anything, or leave a gap that's too narrow for her. It makes no difference which twig is laid first, or from which end.
-- A press that never leaves its peg counts as a tap there, however it slides, and whatever was held. But one that slides on the held peg keeps hold. A drag that leaves a peg starts from there.
+- A press that never leaves its peg counts as a tap there, however it slides, and whatever was held. But one that slides on the held peg keeps hold. A drag that leaves a peg starts from there, unless it carries a lifted end, as below.
 - Tab skips the pegs that a twig can't go to.
 - A double click or double tap that closes a dialog does only what one click would. So the cellar ignores a press within half a second of a click on a dialog, if it's within 4 pixels of it, or 40 for a finger or a pen. It also ignores a slower one that the system counts as part of the same double click.
 - The floor that twigs have cut off from her is shaded, and no other. No cellar may allow a ring of islands round her home, since the floor outside it wouldn't be shaded.
@@ -48,6 +48,7 @@ When no twigs are left, taking hold of a peg that has exactly one twig lifts tha
 
 - While the end is held, the twig is off the floor. It isn't drawn, and the dotted route and the shading leave it out. The forecast, the count of twigs left and any hint's mark stay as they were.
 - The ring of reach and the line to the pointer start at the peg that stayed. The pegs that are offered are those that a twig could go to from there with the old one out of the way, apart from the held peg.
+- A drag from the peg that stayed carries that same end. Letting go on a peg does what tapping it would, and letting go on the floor puts the end back.
 - Choosing another peg leaves the cellar just as if the twig had been picked up and the new one laid. No other twig changes, and one Undo takes the whole of it back.
 - If the new twig is refused, the page says why, and the old one goes back. The peg that stayed is refused too, since a twig has to run from one peg to another.
 - Choosing the held peg again puts the end back, as does dragging it away and back again, or anything else that lets go of a peg. A press that slides on the held peg, and never leaves it, keeps the end held.

@@ -38,13 +38,15 @@ pub fn Hand.forget_press(edit self) { @pressed = none }
 
 pub fn Hand.move_to(edit self, spot: Vector, played: Board) {
   @spot = spot
+  anchor = @anchor(played)
   if edit @pressed is some(press) and spot.distance(press.origin) > shortest_drag {
     press.is_drag = true
     start = peg_near(press.origin, played) else @held
     if peg_near(spot, played) != start { press.has_left_peg = true }
 
-    // Until it leaves its peg, this may be a clumsy tap that finishes what's in hand.
-    if @held is none or press.has_left_peg { @held = start }
+    // What's in hand stays there through a clumsy tap, and through a drag from the peg it's tied
+    // to.
+    if @held is none or (press.has_left_peg and start != anchor) { @held = start }
   }
 }
 
