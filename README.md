@@ -32,7 +32,7 @@ The brief leaves the rest open, and these are this page's choices.
 - A cellar counts as solved once a winning walk has ended. None is locked, and hints cost nothing.
 - The list of cellars starts with the first 13. It grows to take in the one that's open, any that has twigs or a win, and the one after a win.
 - Undo goes back to when the cellar was opened, by up to 1,000 steps. It doesn't outlast a visit.
-- Two tabs that play one cellar show the same twigs, and Undo in either takes back the latest change.
+- Two tabs that play one cellar show the same twigs, and Undo in either takes back the latest change. But a tab that was away, at another site or frozen, can't know the order of what it missed. So all of that is one step, for Undo and for Redo. If the browser loads the page afresh on Back, as it may if it was left just after a move, that's a new visit.
 
 ### Saving
 

@@ -160,3 +160,21 @@ test "two tabs play on one floor, and Undo in either takes back just the latest 
     }
   }
 }
+
+test "all that a tab missed while it was away is one step, but a hidden tab misses nothing" {
+  twigs = [side(34, 26, 45, 0), side(44, 44, 65, 56), side(132, 75, 160, 78)]
+  is_heard = each(false, true)
+  (tab, other) = (open_tab("/?cellar=2"), open_tab("/?cellar=2", browser: "other"))
+  for it in [tab, other] { lay(it, twigs[..1]) }
+  tab.hide()
+  for twig in twigs[1..] {
+    lay(other, [twig])
+    tab.store(:unsent, "one-feeler", other.stored(:unsent, "one-feeler"), is_heard: is_heard)
+  }
+
+  tab.show()
+  tab.click("Undo")
+  expect playing.floor(tab) == twigs[..if is_heard { 2 } else { 1 }].map(label)
+  tab.click("Redo")
+  expect playing.floor(tab) == twigs.map(label) and tab.is_disabled("Redo")
+}
