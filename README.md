@@ -4,10 +4,11 @@ A puzzle in HTML and SVG. A cave cricket keeps her right feeler on the wall and 
 
 Drag between two pegs to lay a twig, or tap each in turn, and tap a twig to pick it up. With no twigs left, drag the end of one to another peg. Tab and Enter work too. A dotted line shows her route as you aim, and **Let her walk** traces it in light. If you're stuck, **Hint** starts from your own twigs. Twelve named cellars teach the game, with spiders from the fourth and crumbs in order from the seventh. Below them are 88 generated ones. Each has an address, such as `?cellar=7`, and the browser remembers your twigs and wins.
 
-    stet run --watch    # serves it, and needs Node 22.15 or later
-    stet prove          # proves the claims
-    stet test           # runs the tests, some of them in Chromium
-    stet release        # writes the site to site/dist
+    stet run --watch     # serves it, and needs Node 22.15 or later
+    stet prove           # proves the claims
+    stet test            # runs the tests, some of them in Chromium
+    stet test --scripts  # also kills a real Chromium, freezes a tab and double-clicks slowly
+    stet release         # writes the site to site/dist
 
 It's written in Stet, whose pages are experimental. It has only been tried in Chromium.
 
@@ -37,7 +38,7 @@ The brief leaves the rest open, and these are this page's choices.
 ### Saving
 
 - A change that's five seconds old outlasts a browser that's killed. That goes for twigs, wins and the sound's switch, and it needs the browser's IndexedDB. Without that, a crash can take the last minute.
-- What a crash took comes back a moment after the page opens. It isn't a move, so the page says nothing, and there's nothing to undo. A move that's made in that moment is kept in its place, and an address that names no cellar has chosen one by then, so it may open one that was just solved.
+- What a crash took comes back a moment after the page opens. It isn't a move, so the page says nothing, and there's nothing to undo. But a move that's made in that moment replaces all that would have come back, and an address that names no cellar may open one whose win was still to come. If the device's clock was set back meanwhile, what comes back looks like another tab's move.
 - Two windows that save within a few milliseconds of each other may lose one change, even in different cellars.
 - What an earlier version of the page saved is kept, and so is whatever a tab that still has that version goes on to save. Such a tab doesn't see this version's changes.
 - Saved progress that can't be read starts afresh, or from what an earlier version saved. Its text is kept under a key that ends in `one-feeler.unread`.
@@ -98,9 +99,10 @@ These hold for any cellar and any twigs. They're about the answers of the functi
 **Progress**
 
 - Changing what's remembered of one cellar leaves every other cellar's twigs and win as they were. Within one cellar, it's only tested that saving twigs keeps its win, and that saving a win keeps its twigs.
+- Taking in what an earlier version of the page saved keeps every win of both versions, and adds no other. A cellar gets that version's twigs if they've changed since they were last taken in, and otherwise keeps its own. When that's done, and remembering what was last taken in, are only tested.
 - The list of cellars reaches the 13th, the one that's open, any that has twigs or a win, and the one after a win. It goes no further.
 
-The claims are in site/src/rules, apart from the last three, which are in play/game.stet and play/progress.stet.
+The claims are in site/src/rules, apart from the last four, which are in play/game.stet and play/progress.stet.
 
 ## What's checked as it runs
 
@@ -114,7 +116,7 @@ Opening a cellar panics if one of its walls has no length, two leave a corner in
 - That each of the 100 cellars has between 3 and 25,040 answers, which all need all of its twigs.
 - Which answer and move are taken in a tie, and which two crumbs the forecast names.
 - That no cellar has changed, nor any twig or pair of twigs that it takes. cellars/pinned.txt has their fingerprints, and the page's own maps are compared with them too.
-- Everything on the page: the drawing and its layout, the words and counts, the mouse, keys and touch, Undo, saving and keeping two tabs in step. For hints, that's what each press shows, when they start again, and that only Do it changes the floor. For moving an end, it's which gesture moves it or puts it back, what's drawn while it's held, and that one Undo takes it back.
+- Everything on the page: the drawing and its layout, the words and counts, the mouse, keys and touch, slides and double clicks, Undo, saving, what outlasts a crash and keeping two tabs in step. For hints, that's what each press shows, when they start again, and that only Do it changes the floor. For moving an end, it's which gesture moves it or puts it back, what's drawn while it's held, and that one Undo takes it back.
 
 No test listens to the chimes, or times a hint. By `stet profile`, the first press takes about 0.05 s in most cellars, and 0.3 s in the slowest, which is 57.
 
@@ -127,5 +129,7 @@ No test listens to the chimes, or times a hint. By `stet profile`, the first pre
 | drawing/ | The line that her body follows, and text for SVG |
 | play/ | The page's state: gestures, moves, hints, the walk, saving and sound |
 | scene/, panel/ | The views of the cellar and of the controls, each with its styles |
+
+The scripts in test/ drive the built site in Chromium, for what a page test can't do.
 
 The page uses Stet's look, icons, dialog, tooltips, shortcuts and extra/undo. It leaves out toasts, since news of a move belongs beside her route's forecast, and a toast would cover the controls.

@@ -44,8 +44,7 @@ pub fn Hand.move_to(edit self, spot: Vector, played: Board) {
     start = peg_near(press.origin, played) else @held
     if peg_near(spot, played) != start { press.has_left_peg = true }
 
-    // What's in hand stays there through a clumsy tap, and through a drag from the peg it's tied
-    // to.
+    // A clumsy tap keeps what's in hand, and so does a drag from the peg that it's tied to.
     if @held is none or (press.has_left_peg and start != anchor) { @held = start }
   }
 }

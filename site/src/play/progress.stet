@@ -15,7 +15,7 @@ Diary is Json
 live earlier = storage.slot("one-feeler", Diary {})
 live diary = storage.slot("one-feeler", @earlier.value, area: :unsent)
 
-// As much of `earlier` as has been taken in. It's in :local too, so a crash sets both back alike.
+// Holds `earlier` as it was last taken in. It's in :local too, so a crash sets both back alike.
 const taken_in_key = "one-feeler-taken-in"
 
 var opened_at = Clock.now()
@@ -34,7 +34,10 @@ fn take_in_earlier() {
   @earlier.read_again()
   before = json.try_decode<Diary>(Storage.get(:local, taken_in_key) else "") else Diary {}
   after = @earlier.value
-  if before == after or not Storage.set(:local, taken_in_key, json.encode(after)) { return }
+  if before == after { return }
+
+  // Unless that's noted first, the same twigs would be taken in again, over newer ones.
+  if not Storage.set(:local, taken_in_key, json.encode(after)) { return }
   @diary.change(it => {
     it.take_in(before, after)
 
@@ -103,12 +106,18 @@ fn Diary.take_in(edit self, before: Diary, after: Diary) {
     }
 
     (ours, theirs) = (@visit_to(visit.depth), after.visit_to(visit.depth))
-    twigs = if after.has_moved(visit.depth, before) { theirs.twigs } else { ours.twigs }
+    twigs = if theirs.twigs == before.visit_to(visit.depth).twigs {
+      ours.twigs
+    } else {
+      theirs.twigs
+    }
+
     @write(Visit { depth: visit.depth, twigs, is_solved: ours.is_solved or theirs.is_solved })
   }
 }
 
-fn Diary.has_moved(self, depth: Int, before: Diary) -> Bool {
+// A cellar that's missing hasn't been cleared, since Clear leaves a visit with no twigs.
+spec fn Diary.has_moved(self, depth: Int, before: Diary) -> Bool {
   @visits.any(visit => visit.depth == depth)
     and @visit_to(depth).twigs != before.visit_to(depth).twigs
 }
