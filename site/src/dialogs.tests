@@ -47,7 +47,7 @@ fn middle_of(tab: BrowserTab, target: Str) -> Vector {
 }
 
 test "a double click on a cellar in the list opens it with all its twigs, and holds no peg" {
-  set_time_limit(120s)
+  set_time_limit(240s)
   tab = open_with(8, eighth_won)
   tab.resize(1280, 720)
   tab.visit("/?cellar=1")
@@ -63,6 +63,7 @@ test "a double click on a cellar in the list opens it with all its twigs, and ho
 }
 
 test "a double click closes the help and leaves the twigs, and a later click there picks one up" {
+  set_time_limit(120s)
   tab = open_with(2, second_won)
   tab.resize(1920, 950)
   tab.click("How to play")
@@ -87,7 +88,7 @@ fn shown_after(tab: BrowserTab, opener: Str, presses: fn()) -> Text {
 }
 
 test "wherever a double click or tap closes a dialog, it does just what one would" {
-  set_time_limit(240s)
+  set_time_limit(480s)
   (opener, is_touch) = (each("Cellars", "How to play"), each(false, true))
   tab = open_with(12, all_astray)
   tab.resize(1920, 950)

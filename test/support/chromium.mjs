@@ -11,13 +11,8 @@ import { setTimeout as sleep } from "node:timers/promises";
 export { sleep };
 
 const types = { ".html": "text/html", ".js": "text/javascript", ".css": "text/css" };
-const port = Number(process.env.PORT);
-
-// The same server under another name, which the browser takes for another site.
-export const otherSite = `http://localhost:${port}/elsewhere`;
-
 const server = createServer((request, response) => {
-  const path = new URL(request.url, otherSite).pathname;
+  const path = request.url.split("?")[0];
   const file = path === "/" ? "index.html" : path;
   response.setHeader("content-type", types[extname(file)] ?? "text/html");
   try {
@@ -26,7 +21,11 @@ const server = createServer((request, response) => {
     response.end(`<p class="elsewhere">This is not the game.`);
   }
 });
-server.listen(port, "127.0.0.1").unref();
+await once(server.listen(0, "127.0.0.1").unref(), "listening");
+const { port } = server.address();
+
+// The same server under another name, which the browser takes for another site.
+export const otherSite = `http://localhost:${port}/elsewhere`;
 
 const profiles = mkdtempSync(join(tmpdir(), "one-feeler-"));
 const running = new Set();
