@@ -2,8 +2,7 @@
 // All that a tab missed, while it was frozen or kept for the Back button, is one step for Undo.
 import assert from "node:assert/strict";
 import { otherSite, sleep, startBrowser, until } from "./support/chromium.mjs";
-
-const twigs = ["34,26 to 45,0", "44,44 to 65,56", "132,75 to 160,78"];
+import { secondAnswer as twigs } from "./support/twigs.mjs";
 
 async function undoAfter(profile, { leave, comeBack, left }) {
   const browser = startBrowser(profile);

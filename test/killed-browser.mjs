@@ -2,8 +2,7 @@
 // What's five seconds old outlasts a browser that's killed.
 import assert from "node:assert/strict";
 import { sleep, startBrowser, until } from "./support/chromium.mjs";
-
-const twigs = ["34,26 to 45,0", "44,44 to 65,56", "132,75 to 160,78"];
+import { asSaved, secondAnswer as twigs } from "./support/twigs.mjs";
 
 async function crash(browser, profile) {
   await sleep(5000);
@@ -64,12 +63,12 @@ async function aClearInTwoTabs() {
 async function justAfterTheEarlierPage(profile, added) {
   let browser = startBrowser(profile);
   let tab = await browser.openTab("/elsewhere");
-  const save = visits => tab.run(text => localStorage.setItem("one-feeler", text), `{"visits":[${visits}]}`);
-  const first = `{"from":{"x":34,"y":26},"to":{"x":45,"y":0}}`;
-  const second = `{"from":{"x":44,"y":44},"to":{"x":65,"y":56}}`;
-  await save(`{"depth":2,"twigs":[${first}]}`);
+  const save = visits =>
+    tab.run(text => localStorage.setItem("one-feeler", text), JSON.stringify({ visits }));
+  const [first, second] = twigs.map(asSaved);
+  await save([{ depth: 2, twigs: [first] }]);
   await sleep(6000);
-  await save(`{"depth":1,"is_solved":true},{"depth":2,"twigs":[${first},${second}]}`);
+  await save([{ depth: 1, is_solved: true }, { depth: 2, twigs: [first, second] }]);
   tab = await browser.openTab("/?cellar=2");
   await tab.lay(...added);
   for (const _ of ["once", "again"]) {

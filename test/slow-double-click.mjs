@@ -2,8 +2,8 @@
 // A player can set the system to take two slow clicks as a double click, which no page test can.
 import assert from "node:assert/strict";
 import { sleep, startBrowser } from "./support/chromium.mjs";
+import { secondAnswer as twigs } from "./support/twigs.mjs";
 
-const twigs = ["34,26 to 45,0", "44,44 to 65,56", "132,75 to 160,78"];
 const backToTheCellar = { x: 1244, y: 713 };
 
 const browser = startBrowser("player");

@@ -1,6 +1,7 @@
 import test_tabs { css, open_tab, wait }
-import ./playing { choose, detail, headline, lay, point_to, walk_to_the_end }
+import ./playing { choose, detail, headline, label, lay, point_to, walk_to_the_end }
 import ./rules/geometry { point, side }
+import ./sample_twigs { door_to_jar, wall_to_jar }
 
 with test_tabs
 
@@ -16,15 +17,15 @@ test "a twig brings the jar's crumb onto her route, and there's no second twig" 
   expect headline(tab) == "Her route passes 3 of 4 crumbs."
   expect tab.count(css(".crumb.stranded")) == 1 and tab.is_visible("1 twig left")
 
-  lay(tab, [side(115, 100, 114, 72)])
+  lay(tab, [wall_to_jar])
   expect headline(tab) == "Her route passes all 4 crumbs."
   expect detail(tab) == "That twig joins two circuits into one."
   expect tab.attribute(css(".twig > g"), "transform") == "translate(114.50,86.00) rotate(-92.0)"
   expect tab.count(css(".crumb.stranded")) == 0 and tab.is_visible("0 twigs left")
 
-  lay(tab, [side(92, 100, 102, 72)])
+  lay(tab, [door_to_jar])
   expect detail(tab) == "You have no twigs left. Move the end of one, or tap it to pick it up."
-  tab.press_in("Pick up the twig from 115, 100 to 114, 72", "enter")
+  tab.press_in(label(wall_to_jar), "enter")
   expect headline(tab) == "Her route passes 3 of 4 crumbs." and tab.count(css(".twig")) == 0
 }
 
@@ -52,7 +53,7 @@ test "a drag previews the route and then lays the twig, and a click picks it up"
   point_to(tab, 113, 74)
   expect tab.count(css(".jar.lit")) == 1 and tab.count(css(".twig")) == 0
   tab.pointer_up()
-  expect tab.count("Pick up the twig from 115, 100 to 114, 72") == 1
+  expect tab.count(label(wall_to_jar)) == 1
 
   // This is a feeler's length above the middle of the jar's top side.
   expect (tab.attribute(css(".route"), "points") else "").contains(" 108.00,49.00 ")
@@ -98,7 +99,7 @@ test "her light follows her, and crumbs are eaten only as she comes to them" {
 
 test "with the jar joined she's fed, after 22 sides of wall, 6 of slat, 10 of things and 2 of twig" {
   tab = open_tab("/")
-  lay(tab, [side(115, 100, 114, 72)])
+  lay(tab, [wall_to_jar])
   walk_to_the_end(tab)
   expect headline(tab) == "Home, with every crumb!"
   expect detail(tab) == "She walked 40 sides, and never let go."
@@ -106,7 +107,7 @@ test "with the jar joined she's fed, after 22 sides of wall, 6 of slat, 10 of th
 
 test "picking up a twig while she's walking calls her home" {
   tab = open_tab("/")
-  lay(tab, [side(115, 100, 114, 72)])
+  lay(tab, [wall_to_jar])
   tab.click("Let her walk")
   wait(2s)
   expect tab.is_visible("1 of 4 crumbs eaten")

@@ -1,13 +1,11 @@
 // Page tests of double clicks in a dialog, whose second half lands on the cellar behind it.
 import test_tabs { BrowserTab, css, wait }
-import ./playing { all_astray, choose, floor, headline, label, open_with }
-import ./rules/geometry { point, side }
+import ./playing { choose, drawn_twigs, headline, label, open_with }
+import ./rules/geometry { point }
 import ./rules/vector { Vector }
+import ./sample_twigs { all_astray, eighth_answer, second_answer }
 
 with test_tabs
-
-const second_won = [side(34, 26, 45, 0), side(44, 44, 65, 56), side(132, 75, 160, 78)]
-const eighth_won = [side(0, 50, 31, 48), side(50, 43, 72, 56), side(90, 66, 114, 55)]
 
 // The uppermost layer of the page, and where a pixel of the window is in it.
 fn on_top(tab: BrowserTab, pixel: Vector) -> (Text, F64, F64) {
@@ -48,7 +46,7 @@ fn middle_of(tab: BrowserTab, target: Str) -> Vector {
 
 test "a double click on a cellar in the list opens it with all its twigs, and holds no peg" {
   set_time_limit(240s)
-  tab = open_with(8, eighth_won)
+  tab = open_with(8, eighth_answer)
   tab.resize(1280, 720)
   tab.visit("/?cellar=1")
   tab.click("Cellars")
@@ -56,25 +54,25 @@ test "a double click on a cellar in the list opens it with all its twigs, and ho
   press_at(tab, pixel)
   wait(each(80ms, 200ms))
   press_at(tab, pixel)
-  expect floor(tab) == eighth_won.map(label) and tab.count(css(".draft")) == 0
+  expect drawn_twigs(tab) == eighth_answer and tab.count(css(".draft")) == 0
   expect headline(tab) == "Her route passes all 5 crumbs."
   tab.reload()
-  expect floor(tab) == eighth_won.map(label) and headline(tab) == "Her route passes all 5 crumbs."
+  expect drawn_twigs(tab) == eighth_answer and headline(tab) == "Her route passes all 5 crumbs."
 }
 
 test "a double click closes the help and leaves the twigs, and a later click there picks one up" {
   set_time_limit(120s)
-  tab = open_with(2, second_won)
+  tab = open_with(2, second_answer)
   tab.resize(1920, 950)
   tab.click("How to play")
   pixel = Vector { x: 1244.0, y: 713.0 }
   press_at(tab, pixel)
   wait(80ms)
   press_at(tab, pixel)
-  expect tab.count(css("dialog")) == 0 and floor(tab) == second_won.map(label)
+  expect tab.count(css("dialog")) == 0 and drawn_twigs(tab) == second_answer
   wait(1s)
   press_at(tab, pixel)
-  expect floor(tab) == second_won[..2].map(label)
+  expect drawn_twigs(tab) == second_answer[..2]
   expect headline(tab) == "Her route passes 4 of 5 crumbs."
 }
 
@@ -112,11 +110,11 @@ test "wherever a double click or tap closes a dialog, it does just what one woul
 test "a press somewhere else works at once after a dialog closes, and so does one after Escape" {
   set_time_limit(120s)
   is_touch = each(false, true)
-  tab = open_with(2, second_won)
+  tab = open_with(2, second_answer)
   tab.resize(1920, 950)
-  twig = middle_of(tab, label(second_won[1]))
+  twig = middle_of(tab, label(second_answer[1]))
   tab.click("How to play")
   each(press_at(tab, middle_of(tab, "Back to the cellar"), is_touch), tab.press("escape"))
   press_at(tab, twig, is_touch)
-  expect floor(tab) == [second_won[0], second_won[2]].map(label)
+  expect drawn_twigs(tab) == [second_answer[0], second_answer[2]]
 }

@@ -1,7 +1,8 @@
 // Page tests of the forecast.
 import test_tabs { open_tab }
-import ./playing { all_astray, deep_and_astray, half_done, headline, lay, one_astray }
+import ./playing { headline, lay }
 import ./rules/geometry { Side, side }
+import ./sample_twigs { all_astray, deep_and_astray, half_done, one_astray }
 
 with test_tabs
 

@@ -1,10 +1,8 @@
 // Page tests of Hint and Do it.
 import test_tabs { BrowserTab, css, open_tab, wait }
-import ./playing {
-  all_astray, choose, deep_and_astray, detail, floor, half_done, headline, lay, one_astray,
-  open_with, walk_to_the_end,
-}
+import ./playing { choose, detail, drawn_twigs, headline, lay, open_with, walk_to_the_end }
 import ./rules/geometry { point, side }
+import ./sample_twigs { all_astray, deep_and_astray, half_done, one_astray, wall_to_jar }
 
 with test_tabs
 
@@ -27,13 +25,13 @@ fn mark(tab: BrowserTab) -> Text? {
 fn follow_hints(tab: BrowserTab) -> List<Text> {
   var followed = List<Text>()
   loop {
-    before = floor(tab)
+    before = drawn_twigs(tab)
     if ask(tab) == winning { break }
     while not tab.is_visible("Do it") { tab.click("Hint") }
-    expect floor(tab) == before
+    expect drawn_twigs(tab) == before
     followed.push(mark(tab) else panic("there's no mark"))
     tab.click("Do it")
-    expect (floor(tab).size - before.size).abs() == 1 and mark(tab) is none
+    expect (drawn_twigs(tab).size - before.size).abs() == 1 and mark(tab) is none
   }
 
   walk_to_the_end(tab)
@@ -44,14 +42,14 @@ fn follow_hints(tab: BrowserTab) -> List<Text> {
 test "twigs that win are left alone, though they aren't the cellar's stored answer" {
   tab = open_tab("/?cellar=1")
   expect ask(tab) == "Lay 1 twig." and mark(tab) is none
-  lay(tab, [side(115, 100, 114, 72)])
+  lay(tab, [wall_to_jar])
   for _ in 0..4 { expect ask(tab) == winning and mark(tab) is none }
 }
 
 test "hints take out a twig that's astray, and lay another, a little at a time" {
   set_time_limit(120s)
   tab = open_with(7, one_astray)
-  before = floor(tab)
+  before = drawn_twigs(tab)
   expect ask(tab) == "1 twig has to go. Then lay 1." and mark(tab) is none
   expect ask(tab) == "Pick up the twig that's crossed out."
   expect mark(tab) == "Hint: pick up the twig from 38, 88 to 48, 58"
@@ -71,7 +69,7 @@ test "hints take out a twig that's astray, and lay another, a little at a time" 
   expect headline(tab) == "Home, with every crumb!"
 
   for _ in 0..2 { tab.click("Undo") }
-  expect floor(tab) == before and mark(tab) is none and tab.is_visible("Hint")
+  expect drawn_twigs(tab) == before and mark(tab) is none and tab.is_visible("Hint")
 }
 
 test "hints finish the answer that the player has begun" {
@@ -128,7 +126,7 @@ test "a refused twig leaves the hint, but a move in another tab starts it again"
   expect first.count(css(".wanted")) == 1 and first.is_visible("Do it")
   lay(second, one_astray[1..])
   expect mark(first) is none
-  expect ask(first) == "1 twig has to go. Then lay 1." and floor(first).size == 2
+  expect ask(first) == "1 twig has to go. Then lay 1." and drawn_twigs(first).size == 2
 }
 
 test "Do it is saved, and other tabs show it" {
@@ -136,7 +134,7 @@ test "Do it is saved, and other tabs show it" {
   first.click("Do it")
   expect detail(first) == "That twig joins two circuits into one."
   first.reload()
-  expect floor(first).size == 2 and floor(second) == floor(first)
+  expect drawn_twigs(first).size == 2 and drawn_twigs(second) == drawn_twigs(first)
 }
 
 test "any change of the twigs, a reload or another cellar starts the hints again" {
@@ -177,7 +175,7 @@ test "holding a peg, a walk or a move in another cellar doesn't start the hints 
     tab.click("Hint")
     choose(tab, point(10, 12))
     walk_to_the_end(tab)
-    open_with(1, [side(115, 100, 114, 72)]).click("Clear")
+    open_with(1, [wall_to_jar]).click("Clear")
     expect tab.count(css(shape)) == 1
   }
 
@@ -195,5 +193,5 @@ test "a double click on Hint doesn't go on to Do it" {
   tab = open_with(7, one_astray)
   tab.click("Hint")
   tab.double_click("Hint")
-  expect tab.is_visible("Do it") and floor(tab).size == 2
+  expect tab.is_visible("Do it") and drawn_twigs(tab).size == 2
 }

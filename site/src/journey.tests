@@ -2,9 +2,10 @@
 import test_tabs { TabStorageArea, css, open_tab, wait }
 import ./cellars/pinned { published_cellar }
 import ./cellars/stairs { cellar_at }
-import ./playing { choose, headline, lay, walk_to_the_end }
-import ./rules/geometry { point, side }
+import ./playing { choose, drawn_twigs, headline, lay, walk_to_the_end }
+import ./rules/geometry { point }
 import ./rules/vector { Vector, beside }
+import ./sample_twigs { second_answer, wall_to_jar }
 
 with test_tabs
 
@@ -26,7 +27,7 @@ test "the named cellars and the first deep one can be played through" {
 test "twigs and wins outlast a reload, and a failed walk isn't a win" {
   tab = open_tab("/")
   walk_to_the_end(tab)
-  lay(tab, [side(115, 100, 114, 72)])
+  lay(tab, [wall_to_jar])
   tab.visit("/")
   expect tab.is_visible("Cellar 1") and tab.count(css(".twig")) == 1
   walk_to_the_end(tab)
@@ -36,7 +37,7 @@ test "twigs and wins outlast a reload, and a failed walk isn't a win" {
 
 test "a win keeps the twigs that won it, and outlasts them" {
   tab = open_tab("/?cellar=1")
-  lay(tab, [side(115, 100, 114, 72)])
+  lay(tab, [wall_to_jar])
   walk_to_the_end(tab)
   tab.reload()
   expect tab.count(css(".twig")) == 1
@@ -49,7 +50,7 @@ test "a win keeps the twigs that won it, and outlasts them" {
 
 test "a twig that was taken away stays away after a reload" {
   tab = open_tab("/")
-  lay(tab, [side(115, 100, 114, 72)])
+  lay(tab, [wall_to_jar])
   each(tab.click("Undo"), tab.click("Clear"), tab.press_in(css(".twig"), "enter"))
   tab.reload()
   expect tab.is_visible("1 twig left")
@@ -57,7 +58,7 @@ test "a twig that was taken away stays away after a reload" {
 
 test "leaving in the middle of a winning walk solves neither cellar, and Back returns" {
   tab = open_tab("/")
-  lay(tab, [side(115, 100, 114, 72)])
+  lay(tab, [wall_to_jar])
   tab.click("Let her walk")
   tab.click("Cellars")
   tab.click("4. The lodger")
@@ -107,7 +108,7 @@ test "a cellar that was reached by its address stays in the list once it has twi
 test "two tabs keep each other's twigs" {
   (first, second) = (open_tab("/?cellar=1"), open_tab("/?cellar=2"))
   lay(first, cellar_at(1).answer)
-  lay(second, cellar_at(2).answer)
+  lay(second, second_answer)
   first.reload()
   second.reload()
   expect first.count(css(".twig")) == 1 and second.count(css(".twig")) == 3
@@ -123,7 +124,7 @@ test "a saved twig that breaks the rules is left out" {
     `{"visits":[{"depth":1,"twigs":[` + too_long + "," + sound + `]}]}`,
   )
   tab.reload()
-  expect tab.name_of(css(".twig")) == "Pick up the twig from 115, 100 to 114, 72"
+  expect drawn_twigs(tab) == [wall_to_jar]
 }
 
 // The generator uses sines and square roots, and the page works those out in JavaScript.
@@ -151,7 +152,7 @@ test "progress that can't be read starts afresh, and its text is kept" {
   tab.store(area, "one-feeler", "gnawed by mice")
   tab.reload()
   expect tab.is_visible("1 twig left")
-  lay(tab, [side(115, 100, 114, 72)])
+  lay(tab, [wall_to_jar])
   tab.reload()
   expect tab.is_visible("0 twigs left")
   expect tab.stored(area, "one-feeler.unread") == "gnawed by mice"
@@ -159,7 +160,7 @@ test "progress that can't be read starts afresh, and its text is kept" {
 
 test "Undo doesn't outlast a visit" {
   tab = open_tab("/?cellar=1")
-  lay(tab, [side(115, 100, 114, 72)])
+  lay(tab, [wall_to_jar])
   tab.click("Clear")
   expect tab.is_enabled("Undo")
   tab.reload()

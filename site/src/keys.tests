@@ -1,9 +1,9 @@
 // Page tests of keys that are held down until they repeat.
 import test_tabs { BrowserTab, css, open_tab }
-import ./cellars/stairs { cellar_at }
 import ./play/commands { Command }
 import ./playing { choose, detail, lay }
 import ./rules/geometry { point }
+import ./sample_twigs { second_answer }
 
 with test_tabs
 
@@ -42,7 +42,7 @@ test "a long press on the Hint button is one press, and so is one on Do it" {
 // What the page shows after a key is pressed on a control, in a cellar that's partly played.
 fn after_press(control: Str, key: Str, repeats: Int) -> Text {
   tab = open_tab("/?cellar=2", browser: "held for {repeats}")
-  lay(tab, cellar_at(2).answer[..1])
+  lay(tab, second_answer[..1])
   choose(tab, point(44, 44))
   tab.focus(control)
   hold(tab, key, repeats)
@@ -62,7 +62,7 @@ test "a long press of a shortcut does just what a short one does, unless it's Un
 
 test "Undo and Redo go on for as long as their keys are held" {
   tab = open_tab("/?cellar=2")
-  lay(tab, cellar_at(2).answer)
+  lay(tab, second_answer)
   tab.key_down("ctrl")
   hold(tab, "z", 2)
   expect tab.is_visible("3 twigs left")

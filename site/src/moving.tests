@@ -1,13 +1,13 @@
 // Page tests of moving the end of a twig.
 import test_tabs { BrowserTab, css, open_tab }
 import ./playing {
-  all_astray, choose, detail, floor, headline, label, lay, open_with, point_to, walk_to_the_end,
+  choose, detail, drawn_twigs, headline, label, lay, open_with, point_to, walk_to_the_end,
 }
 import ./rules/geometry { Point, point, side }
+import ./sample_twigs { all_astray, slat_to_jar, wall_to_slat }
 
 with test_tabs
 
-const to_slat = side(115, 0, 118, 22)
 const prompt = "Choose a new peg for this end."
 
 fn drag(tab: BrowserTab, from: Point, to: Point) {
@@ -20,21 +20,21 @@ fn drag(tab: BrowserTab, from: Point, to: Point) {
 fn tap(tab: BrowserTab, peg: Point) { drag(tab, peg, peg) }
 
 test "with no twigs left, a drag moves an end, and one Undo takes it back" {
-  tab = open_with(1, [to_slat])
+  tab = open_with(1, [wall_to_slat])
   expect headline(tab) == "Her route passes 3 of 4 crumbs."
   drag(tab, point(115, 0), point(114, 52))
-  expect floor(tab) == [label(side(118, 22, 114, 52))]
+  expect drawn_twigs(tab) == [slat_to_jar]
   expect headline(tab) == "Her route passes all 4 crumbs." and detail(tab) == "You moved a twig."
   walk_to_the_end(tab)
   expect headline(tab) == "Home, with every crumb!"
   tab.click("Undo")
-  expect floor(tab) == [label(to_slat)]
+  expect drawn_twigs(tab) == [wall_to_slat]
   tab.click("Redo")
-  expect floor(tab) == [label(side(118, 22, 114, 52))]
+  expect drawn_twigs(tab) == [slat_to_jar]
 }
 
 test "Enter moves an end, and Tab stops only at the held peg and those that are offered" {
-  tab = open_with(1, [to_slat])
+  tab = open_with(1, [wall_to_slat])
   choose(tab, point(115, 0))
   expect tab.count(css(".peg.target")) == 3 and tab.count(css(`.peg[tabindex="0"]`)) == 4
   for peg in ["138, 0", "114, 52", "102, 52"] {
@@ -43,7 +43,7 @@ test "Enter moves an end, and Tab stops only at the held peg and those that are 
 
   expect tab.attribute("Peg at 115, 0", "tabindex") == "0"
   choose(tab, point(102, 52))
-  expect floor(tab) == [label(side(118, 22, 102, 52))]
+  expect drawn_twigs(tab) == [side(118, 22, 102, 52)]
   walk_to_the_end(tab)
   expect headline(tab) == "Home, with every crumb!"
 }
@@ -52,7 +52,7 @@ test "two taps move an end to where the old twig would have been in the way" {
   tab = open_with(12, all_astray)
   tap(tab, point(128, 84))
   tap(tab, point(118, 78))
-  expect floor(tab) == (all_astray[..3] + all_astray[4..] + [side(115, 100, 118, 78)]).map(label)
+  expect drawn_twigs(tab) == all_astray[..3] + all_astray[4..] + [side(115, 100, 118, 78)]
 }
 
 test "a moved twig is saved, other tabs show it, and the hints start again" {
@@ -61,21 +61,21 @@ test "a moved twig is saved, other tabs show it, and the hints start again" {
   for _ in 0..2 { first.click("Hint") }
   expect first.count(css(".crossed")) == 1
   drag(first, point(118, 66), point(118, 41))
-  moved = (all_astray[..2] + all_astray[3..] + [side(95, 54, 118, 41)]).map(label)
-  expect floor(first) == moved and floor(second) == moved
+  moved = all_astray[..2] + all_astray[3..] + [side(95, 54, 118, 41)]
+  expect drawn_twigs(first) == moved and drawn_twigs(second) == moved
   expect first.count(css(".crossed")) == 0
   expect headline(first)
     == "Her route passes all 8 crumbs, and 2 webs. Crumb 5 comes before crumb 2."
   first.click("Hint")
   expect detail(first) == "5 twigs have to go. Then lay 5."
   first.reload()
-  expect floor(first) == moved
+  expect drawn_twigs(first) == moved
 }
 
 test "a twig's other end can be moved too" {
   tab = open_with(12, all_astray)
   drag(tab, point(95, 54), point(118, 41))
-  expect floor(tab) == (all_astray[..2] + all_astray[3..] + [side(118, 66, 118, 41)]).map(label)
+  expect drawn_twigs(tab) == all_astray[..2] + all_astray[3..] + [side(118, 66, 118, 41)]
   expect headline(tab) == "Her route passes 2 of 8 crumbs, and 1 web."
 }
 
@@ -84,14 +84,14 @@ test "a peg with two twigs lifts neither, and nor does one with none" {
   peg = each(point(130, 15), point(118, 41))
   choose(tab, peg)
   expect tab.attribute("Peg at {peg.x}, {peg.y}", "aria-pressed") == "true"
-  expect floor(tab) == all_astray.map(label) and tab.count(css(".peg.target")) == 0
+  expect drawn_twigs(tab) == all_astray and tab.count(css(".peg.target")) == 0
   expect detail(tab) != prompt
 }
 
 test "while a twig is left, a drag from a twig's end lays another" {
   tab = open_with(7, [side(122, 88, 110, 65)])
   drag(tab, point(110, 65), point(94, 88))
-  expect floor(tab) == [side(122, 88, 110, 65), side(110, 65, 94, 88)].map(label)
+  expect drawn_twigs(tab) == [side(122, 88, 110, 65), side(110, 65, 94, 88)]
 }
 
 // Her dotted route, and the parts that are shaded.
@@ -102,10 +102,10 @@ fn picture(tab: BrowserTab) -> (Text?, Int) {
 test "a held twig is off the floor, and hangs from its other peg, but the forecast stays" {
   tab = open_tab("/?cellar=1")
   bare = picture(tab)
-  lay(tab, [to_slat])
+  lay(tab, [wall_to_slat])
   expect picture(tab) != bare and tab.count(css(".shut-away")) == 1
   choose(tab, point(115, 0))
-  expect floor(tab).is_empty() and picture(tab) == bare
+  expect drawn_twigs(tab).is_empty() and picture(tab) == bare
   expect detail(tab) == prompt and tab.is_visible("0 twigs left")
   expect tab.attribute(css(".reach"), "transform") == "translate(118.00,22.00)"
 
@@ -118,28 +118,28 @@ test "a held twig is off the floor, and hangs from its other peg, but the foreca
 }
 
 test "the forecast still counts a twig whose end is held" {
-  tab = open_with(1, [side(118, 22, 114, 52)])
+  tab = open_with(1, [slat_to_jar])
   choose(tab, point(114, 52))
   expect headline(tab) == "Her route passes all 4 crumbs." and tab.count(css(".stranded")) == 1
 }
 
 // The first cellar, with its twig crossed out and nothing to undo.
 fn with_cross_shown() -> BrowserTab {
-  tab = open_with(1, [to_slat])
+  tab = open_with(1, [wall_to_slat])
   tab.reload()
   for _ in 0..2 { tab.click("Hint") }
   tab
 }
 
 fn expect_no_change(tab: BrowserTab) {
-  expect floor(tab) == [label(to_slat)] and tab.count(css(".draft")) == 0
+  expect drawn_twigs(tab) == [wall_to_slat] and tab.count(css(".draft")) == 0
   expect tab.is_disabled("Undo") and tab.count(css(".crossed")) == 1
 }
 
 test "an end that's put back isn't a step, and leaves the hint" {
   tab = with_cross_shown()
   choose(tab, point(115, 0))
-  expect floor(tab).is_empty()
+  expect drawn_twigs(tab).is_empty()
   each(
     choose(tab, point(115, 0)),
     tab.press("escape"),
@@ -155,7 +155,7 @@ test "an end goes back if it's dropped on its own peg, on the floor or outside t
   point_to(tab, 115, 0)
   tab.pointer_down()
   point_to(tab, 114, 52)
-  expect floor(tab).is_empty()
+  expect drawn_twigs(tab).is_empty()
   each(point_to(tab, 115, 0), point_to(tab, 80, 60), tab.hover("Cellars"))
   tab.pointer_up()
   expect_no_change(tab)
@@ -174,33 +174,33 @@ test "an end that's refused goes back, and the page says why" {
 }
 
 test "a held end is never saved as missing, and she walks with it back in place" {
-  (first, second) = (open_with(1, [side(118, 22, 114, 52)]), open_tab("/?cellar=1"))
+  (first, second) = (open_with(1, [slat_to_jar]), open_tab("/?cellar=1"))
   choose(first, point(114, 52))
-  expect floor(first).is_empty() and floor(second).size == 1
+  expect drawn_twigs(first).is_empty() and drawn_twigs(second).size == 1
   if each(false, true) { first.reload() }
   walk_to_the_end(first)
-  expect headline(first) == "Home, with every crumb!" and floor(first) == floor(second)
+  expect headline(first) == "Home, with every crumb!" and drawn_twigs(first) == drawn_twigs(second)
 }
 
 test "an end is let go when another tab moves its twig" {
-  (first, second) = (open_with(1, [to_slat]), open_tab("/?cellar=1"))
+  (first, second) = (open_with(1, [wall_to_slat]), open_tab("/?cellar=1"))
   choose(first, point(115, 0))
   lay(second, [side(115, 0, 114, 52)])
   choose(first, point(102, 52))
-  expect floor(first) == [label(side(118, 22, 114, 52))] and floor(second) == floor(first)
+  expect drawn_twigs(first) == [slat_to_jar] and drawn_twigs(second) == drawn_twigs(first)
   first.click("Undo")
-  expect floor(first) == [label(to_slat)] and floor(second) == floor(first)
+  expect drawn_twigs(first) == [wall_to_slat] and drawn_twigs(second) == drawn_twigs(first)
 }
 
 test "Undo, Clear and Do it let go of a held end, and are each one step" {
-  tab = open_with(1, [to_slat])
+  tab = open_with(1, [wall_to_slat])
   for _ in 0..2 { tab.click("Hint") }
   choose(tab, point(115, 0))
   (command, way_back) = each(("Undo", "Redo"), ("Clear", "Undo"), ("Do it", "Undo"))
   tab.click(command)
   expect tab.is_visible("1 twig left") and tab.count(css(".twig, .draft")) == 0
   tab.click(way_back)
-  expect floor(tab) == [label(to_slat)]
+  expect drawn_twigs(tab) == [wall_to_slat]
 }
 
 test "the help explains how to move an end" {
@@ -210,12 +210,12 @@ test "the help explains how to move an end" {
 }
 
 test "the keys still work after a drag that began on the twig itself" {
-  tab = open_with(1, [to_slat])
+  tab = open_with(1, [wall_to_slat])
   point_to(tab, 115.6, 4.5)
   tab.pointer_down()
   point_to(tab, 114, 52)
-  expect floor(tab).is_empty()
+  expect drawn_twigs(tab).is_empty()
   tab.press("escape")
   tab.pointer_up()
-  expect floor(tab) == [label(to_slat)]
+  expect drawn_twigs(tab) == [wall_to_slat]
 }

@@ -1,5 +1,8 @@
 // Page tests on a phone, where the cellar stands on end.
 import test_tabs { BrowserTab, css, open_blank_tab }
+import ./playing { drawn_twigs }
+import ./rules/geometry { side }
+import ./sample_twigs { wall_to_jar }
 
 with test_tabs
 
@@ -25,7 +28,7 @@ test "a finger lays a twig, unless its touch is canceled" {
   expect tab.count(css(".twig, .draft")) == 0
   drag_to_jar(tab)
   tab.finger_up()
-  expect tab.name_of(css(".twig")) == "Pick up the twig from 115, 100 to 114, 72"
+  expect drawn_twigs(tab) == [wall_to_jar]
 }
 
 // The finger lands on the twig itself, which then leaves the page.
@@ -43,10 +46,10 @@ test "a finger moves an end, unless its touch is canceled" {
   tab.finger_up()
   drag_end_along_jar(tab)
   tab.cancel_touch()
-  expect tab.name_of(css(".twig")) == "Pick up the twig from 115, 100 to 114, 72"
+  expect drawn_twigs(tab) == [wall_to_jar]
   drag_end_along_jar(tab)
   tab.finger_up()
-  expect tab.name_of(css(".twig")) == "Pick up the twig from 115, 100 to 102, 72"
+  expect drawn_twigs(tab) == [side(115, 100, 102, 72)]
 }
 
 test "the fullest cellar fits the screen's width" {

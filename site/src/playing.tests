@@ -2,19 +2,6 @@
 import test_tabs { BrowserTab, css, open_tab }
 import ./rules/geometry { Point, Side, side }
 
-// Twigs that win nothing, in cellars 7, 12, 57 and 12.
-pub const one_astray = [side(122, 88, 110, 65), side(38, 88, 48, 58)]
-pub const half_done = [side(43, 82, 68, 100), side(95, 54, 118, 41), side(137, 34, 160, 25)]
-
-pub const deep_and_astray = [
-  side(22, 100, 30, 87), side(106, 26, 124, 24), side(122, 55, 124, 36), side(144, 24, 160, 25),
-]
-
-pub const all_astray = [
-  side(36, 18, 45, 0), side(48, 63, 65, 54), side(95, 54, 118, 66), side(115, 100, 128, 84),
-  side(130, 15, 138, 0), side(130, 15, 160, 25),
-]
-
 pub fn choose(tab: BrowserTab, peg: Point) { tab.press_in("Peg at {peg.x}, {peg.y}", "enter") }
 
 pub fn lay(tab: BrowserTab, twigs: [Side]) {
@@ -36,9 +23,19 @@ pub fn open_with(depth: Int, twigs: [Side]) -> BrowserTab {
   tab
 }
 
-// The names of the twigs that are drawn.
-pub fn floor(tab: BrowserTab) -> List<Text> {
-  List.filled_by(tab.count(css(".twig")), i => tab.name_of(css("g.twig:nth-of-type({i + 1})")))
+// The twigs that are drawn, as their labels give them.
+pub fn drawn_twigs(tab: BrowserTab) -> List<Side> {
+  List.filled_by(tab.count(css(".twig")), i => {
+    twig_labeled(tab.name_of(css("g.twig:nth-of-type({i + 1})")))
+  })
+}
+
+fn twig_labeled(name: Str) -> Side {
+  [x1, y1, x2, y2] = name.replace(",", "").words().list().filter_map(word => word.to_int())
+    else panic("a twig's label has four numbers")
+  twig = side(x1, y1, x2, y2)
+  expect label(twig) == name
+  twig
 }
 
 pub fn label(twig: Side) -> Text {

@@ -2,8 +2,9 @@
 import random
 import test_tabs { BrowserTab, TabStorageArea, css, open_blank_tab, open_tab, wait }
 import ./cellars/stairs { cellar_at }
-import ./playing { detail, floor, label, lay, walk_to_the_end }
+import ./playing { drawn_twigs, label, lay, walk_to_the_end }
 import ./rules/geometry { side }
+import ./sample_twigs { second_answer, slat_to_jar }
 
 with test_tabs
 
@@ -78,9 +79,6 @@ test "whatever a crash takes, the page ends up just as a reload would have left 
   }
 }
 
-const to_jar = side(118, 22, 114, 52)
-const to_stone = side(34, 26, 45, 0)
-
 // The earlier page wrote this, after a win in cellar 1 and one twig in cellar 2.
 const earlier_save = `{"visits":[`
   + `{"depth":1,"twigs":[{"from":{"x":118,"y":22},"to":{"x":114,"y":52}}],"is_solved":true},`
@@ -96,13 +94,13 @@ fn open_after_earlier_page() -> BrowserTab {
 
 test "what the earlier page saved is kept, and a twig of its that's cleared stays away" {
   tab = open_after_earlier_page()
-  expect tab.address() == "/?cellar=2" and floor(tab) == [label(to_stone)]
+  expect tab.address() == "/?cellar=2" and drawn_twigs(tab) == second_answer[..1]
   expect tab.is_disabled("Undo") and tab.is_visible("Turn sound on")
   tab.click("Clear")
   tab.reload()
-  expect floor(tab).is_empty()
+  expect drawn_twigs(tab).is_empty()
   tab.visit("/?cellar=1")
-  expect floor(tab) == [label(to_jar)]
+  expect drawn_twigs(tab) == [slat_to_jar]
   tab.click("Cellars")
   expect tab.texts(css("a.solved .name")) == ["1. The jam jar"]
 }
@@ -114,11 +112,11 @@ test "a tab that still has the earlier page loses no move, and brings back no tw
   is_heard = each(false, true)
   tab.store(:local, "one-feeler", earlier_save.replace("114", "102"), is_heard: is_heard)
   if not is_heard { tab.reload() }
-  expect floor(tab) == [label(side(118, 22, 102, 52))]
+  expect drawn_twigs(tab) == [side(118, 22, 102, 52)]
   tab.click("Clear")
   for depth in 1..=2 {
     tab.visit("/?cellar={depth}")
-    expect floor(tab).is_empty()
+    expect drawn_twigs(tab).is_empty()
   }
 }
 
@@ -127,11 +125,11 @@ test "what the earlier page saved is still there when storage is full" {
   tab.store(:local, "one-feeler", earlier_save)
   tab.set_storage_full(true)
   tab.visit("/")
-  expect floor(tab) == [label(to_stone)]
+  expect drawn_twigs(tab) == second_answer[..1]
   tab.set_storage_full(false)
   tab.click("Clear")
   tab.reload()
-  expect floor(tab).is_empty()
+  expect drawn_twigs(tab).is_empty()
   tab.visit("/?cellar=1")
-  expect floor(tab) == [label(to_jar)]
+  expect drawn_twigs(tab) == [slat_to_jar]
 }

@@ -1,12 +1,9 @@
 // Page tests of a press that slides or drags after a tap, by mouse and by touch.
 import test_tabs { BrowserTab, css }
-import ./playing { detail, floor, headline, label, open_with, point_to }
-import ./rules/geometry { side }
+import ./playing { detail, drawn_twigs, headline, open_with, point_to }
+import ./sample_twigs { slat_to_jar, wall_to_slat }
 
 with test_tabs
-
-const to_slat = side(115, 0, 118, 22)
-const to_jar = side(118, 22, 114, 52)
 
 // Presses at one place on the cellar's floor, and lets go at another.
 fn stroke(tab: BrowserTab, is_touch: Bool, from: (F64, F64), to: (F64, F64)) {
@@ -30,7 +27,7 @@ test "a second tap that slides on its peg lays the twig" {
   (tab, is_touch) = (open_with(1, []), each(false, true))
   tap(tab, is_touch, (118, 22))
   slide_on_jar(tab, is_touch)
-  expect floor(tab) == [label(to_jar)] and tab.count(css(".draft")) == 0
+  expect drawn_twigs(tab) == [slat_to_jar] and tab.count(css(".draft")) == 0
   expect headline(tab) == "Her route passes all 4 crumbs."
 }
 
@@ -38,7 +35,7 @@ test "a second tap that slides is refused as a tap would be" {
   (tab, is_touch) = (open_with(1, []), each(false, true))
   tap(tab, is_touch, (115, 0))
   slide_on_jar(tab, is_touch)
-  expect floor(tab).is_empty() and detail(tab) == "That's too far for a twig."
+  expect drawn_twigs(tab).is_empty() and detail(tab) == "That's too far for a twig."
 }
 
 test "a first tap that slides holds its peg, and another slide there keeps hold" {
@@ -50,32 +47,32 @@ test "a first tap that slides holds its peg, and another slide there keeps hold"
 }
 
 test "a second tap that slides moves an end, and one Undo takes it back" {
-  (tab, is_touch) = (open_with(1, [to_slat]), each(false, true))
+  (tab, is_touch) = (open_with(1, [wall_to_slat]), each(false, true))
   tap(tab, is_touch, (115, 0))
   slide_on_jar(tab, is_touch)
-  expect floor(tab) == [label(to_jar)] and detail(tab) == "You moved a twig."
+  expect drawn_twigs(tab) == [slat_to_jar] and detail(tab) == "You moved a twig."
   tab.click("Undo")
-  expect floor(tab) == [label(to_slat)]
+  expect drawn_twigs(tab) == [wall_to_slat]
 }
 
 test "with an end lifted, a drag from the peg that stayed moves that end" {
-  (tab, is_touch) = (open_with(1, [to_slat]), each(false, true))
+  (tab, is_touch) = (open_with(1, [wall_to_slat]), each(false, true))
   tap(tab, is_touch, (115, 0))
   stroke(tab, is_touch, (118, 22), (114, 52))
-  expect floor(tab) == [label(to_jar)] and detail(tab) == "You moved a twig."
+  expect drawn_twigs(tab) == [slat_to_jar] and detail(tab) == "You moved a twig."
   tab.click("Undo")
-  expect floor(tab) == [label(to_slat)]
+  expect drawn_twigs(tab) == [wall_to_slat]
 }
 
 test "with nothing held, that drag lifts the end that it starts from" {
-  tab = open_with(1, [to_slat])
+  tab = open_with(1, [wall_to_slat])
   stroke(tab, false, (118, 22), (114, 52))
-  expect floor(tab) == [label(to_slat)] and detail(tab) == "That's too far for a twig."
+  expect drawn_twigs(tab) == [wall_to_slat] and detail(tab) == "That's too far for a twig."
 }
 
 test "with a bare peg held, that drag lays a twig from where it starts" {
   tab = open_with(1, [])
   tap(tab, false, (115, 0))
   stroke(tab, false, (118, 22), (114, 52))
-  expect floor(tab) == [label(to_jar)]
+  expect drawn_twigs(tab) == [slat_to_jar]
 }

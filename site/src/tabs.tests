@@ -2,8 +2,9 @@
 import random
 import test_tabs { BrowserTab, css, open_tab }
 import ./cellars/stairs { cellar_at }
-import ./playing { detail, label, lay }
-import ./rules/geometry { Side, side }
+import ./playing { detail, drawn_twigs, label, lay }
+import ./rules/geometry { Side }
+import ./sample_twigs { door_to_jar, second_answer, wall_to_jar }
 
 with test_tabs
 
@@ -30,9 +31,6 @@ test "Undo and then Redo don't erase the twigs that were laid in another tab" {
   expect first.count(css(".twig")) == 6
 }
 
-const to_jar = side(115, 100, 114, 72)
-const other_way = side(92, 100, 102, 72)
-
 // Another tab saves a twig in the first cellar, and this one isn't told, as when it's frozen.
 fn lay_unheard(tab: BrowserTab) {
   twig = `{"from":{"x":92,"y":100},"to":{"x":102,"y":72}}`
@@ -46,12 +44,12 @@ fn lay_unheard(tab: BrowserTab) {
 
 test "a win doesn't erase another tab's twigs, and that tab's Clear doesn't erase the win" {
   first = open_tab("/?cellar=1")
-  lay(first, [to_jar])
+  lay(first, [wall_to_jar])
   first.click("Let her walk")
   lay_unheard(first)
   first.click("Skip to the end")
   first.reload()
-  expect first.name_of(css(".twig")) == label(other_way)
+  expect drawn_twigs(first) == [door_to_jar]
   open_tab("/?cellar=1").click("Clear")
   first.visit("/")
   expect first.address() == "/?cellar=2"
@@ -62,14 +60,14 @@ test "a tab that missed a move catches up when it's shown" {
   tab.hide()
   lay_unheard(tab)
   tab.show()
-  expect tab.name_of(css(".twig")) == label(other_way)
+  expect drawn_twigs(tab) == [door_to_jar]
 }
 
 test "a move in another tab calls her home, unless it's in another cellar" {
   (first, second) = (open_tab("/?cellar=1"), open_tab("/?cellar=2"))
-  lay(first, [to_jar])
+  lay(first, [wall_to_jar])
   first.click("Let her walk")
-  lay(second, cellar_at(2).answer)
+  lay(second, second_answer)
   expect first.is_visible("Skip to the end")
   second.visit("/?cellar=1")
   second.click("Clear")
@@ -80,15 +78,15 @@ test "a move in another tab calls her home, unless it's in another cellar" {
 test "twigs that couldn't be saved stay on the floor when the player comes back to the tab" {
   tab = open_tab("/?cellar=1")
   if each(false, true) {
-    lay(tab, [other_way])
+    lay(tab, [door_to_jar])
     tab.click("Clear")
   }
 
   tab.set_storage_full(true)
-  lay(tab, [to_jar])
+  lay(tab, [wall_to_jar])
   tab.hide()
   tab.show()
-  expect tab.name_of(css(".twig")) == label(to_jar)
+  expect drawn_twigs(tab) == [wall_to_jar]
 }
 
 type Step = lay_or_pick_up(Int) | clear | undo | redo | reload
@@ -109,7 +107,7 @@ fn Memory.record(edit self, before: [Side]) {
 fn take_step(tab: BrowserTab, step: Step, floor: List<Side>, edit memory: Memory) -> List<Side> {
   match step {
     :lay_or_pick_up(number) => {
-      twig = cellar_at(2).answer[number]
+      twig = second_answer[number]
       memory.record(floor)
       if floor.has(twig) {
         tab.press_in(label(twig), "enter")
@@ -162,19 +160,18 @@ test "two tabs play on one floor, and Undo in either takes back just the latest 
 }
 
 test "all that a tab missed while it was away is one step, but a hidden tab misses nothing" {
-  twigs = [side(34, 26, 45, 0), side(44, 44, 65, 56), side(132, 75, 160, 78)]
   is_heard = each(false, true)
   (tab, other) = (open_tab("/?cellar=2"), open_tab("/?cellar=2", browser: "other"))
-  for it in [tab, other] { lay(it, twigs[..1]) }
+  for it in [tab, other] { lay(it, second_answer[..1]) }
   tab.hide()
-  for twig in twigs[1..] {
+  for twig in second_answer[1..] {
     lay(other, [twig])
     tab.store(:unsent, "one-feeler", other.stored(:unsent, "one-feeler"), is_heard: is_heard)
   }
 
   tab.show()
   tab.click("Undo")
-  expect playing.floor(tab) == twigs[..if is_heard { 2 } else { 1 }].map(label)
+  expect drawn_twigs(tab) == second_answer[..if is_heard { 2 } else { 1 }]
   tab.click("Redo")
-  expect playing.floor(tab) == twigs.map(label) and tab.is_disabled("Redo")
+  expect drawn_twigs(tab) == second_answer and tab.is_disabled("Redo")
 }

@@ -2,15 +2,13 @@
 import test_tabs { css, open_tab }
 import ./playing { detail, headline, lay }
 import ./rules/geometry { side }
+import ./sample_twigs { seventh_answer }
 
 with test_tabs
 
-const to_jar = side(60, 58, 66, 88)
-const to_crate = side(110, 65, 122, 88)
-
 test "Undo takes back Clear and a twig, but a refused twig isn't a step" {
   tab = open_tab("/?cellar=7")
-  lay(tab, [to_jar, side(10, 12, 150, 88)])
+  lay(tab, [seventh_answer[0], side(10, 12, 150, 88)])
   expect detail(tab) == "That's too far for a twig."
   tab.click("Clear")
   expect tab.is_visible("2 twigs left") and tab.is_disabled("Clear")
@@ -25,7 +23,7 @@ test "Undo takes back Clear and a twig, but a refused twig isn't a step" {
 
 test "Undo puts back a twig that was picked up" {
   tab = open_tab("/?cellar=7")
-  lay(tab, [to_jar])
+  lay(tab, seventh_answer[..1])
   tab.press_in(css(".twig"), "space")
   tab.press("ctrl+z")
   expect tab.count(css(".twig")) == 1
@@ -34,7 +32,7 @@ test "Undo puts back a twig that was picked up" {
 test "the keys play a cellar, and its hints and history stay behind" {
   tab = open_tab("/?cellar=7")
   for key in ["n", "h"] { tab.press(key) }
-  lay(tab, [to_jar, to_crate])
+  lay(tab, seventh_answer)
   for key in ["w", "s", "n"] { tab.press(key) }
   expect tab.is_visible("Cellar 8") and tab.is_disabled("Undo") and tab.count(css(".hint")) == 0
 }

@@ -1,7 +1,8 @@
 // Page tests of the layout in windows of other sizes.
 import test_tabs { BrowserTab, css, open_tab }
-import ./playing { all_astray, choose, detail, lay }
+import ./playing { choose, detail, lay }
 import ./rules/geometry { point, side }
+import ./sample_twigs { all_astray }
 
 with test_tabs
 
