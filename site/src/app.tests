@@ -1,5 +1,6 @@
 import test_tabs { css, open_tab, wait }
-import ./playing { choose, detail, headline, label, lay, point_to, walk_to_the_end }
+import ./playing { choose, detail, headline, label, lay, walk_to_the_end }
+import ./pointing { move_to, press_at, release }
 import ./rules/geometry { point, side }
 import ./sample_twigs { door_to_jar, wall_to_jar }
 
@@ -46,32 +47,29 @@ test "Tab skips the pegs that a twig can't go to" {
 
 test "a drag previews the route and then lays the twig, and a click picks it up" {
   tab = open_tab("/")
-  point_to(tab, 116, 99)
-  tab.pointer_down()
-  point_to(tab, 118, 22)
+  press_at(tab, (116, 99))
+  move_to(tab, (118, 22))
   expect tab.count(css(".draft.refused")) == 1
-  point_to(tab, 113, 74)
+  move_to(tab, (113, 74))
   expect tab.count(css(".jar.lit")) == 1 and tab.count(css(".twig")) == 0
-  tab.pointer_up()
+  release(tab)
   expect tab.count(label(wall_to_jar)) == 1
 
   // This is a feeler's length above the middle of the jar's top side.
   expect (tab.attribute(css(".route"), "points") else "").contains(" 108.00,49.00 ")
 
-  point_to(tab, 116, 86)
-  tab.pointer_down()
-  tab.pointer_up()
+  press_at(tab, (116, 86))
+  release(tab)
   expect tab.count(css(".twig")) == 0
 }
 
 test "Escape in the middle of a drag lays nothing" {
   tab = open_tab("/")
-  point_to(tab, 115, 100)
-  tab.pointer_down()
-  point_to(tab, 114, 80)
+  press_at(tab, (115, 100))
+  move_to(tab, (114, 80))
   tab.press("escape")
-  point_to(tab, 114, 72)
-  tab.pointer_up()
+  move_to(tab, (114, 72))
+  release(tab)
   expect tab.count(css(".twig, .draft")) == 0
 }
 

@@ -1,28 +1,18 @@
 // Page tests of moving the end of a twig.
 import test_tabs { BrowserTab, css, open_tab }
-import ./playing {
-  choose, detail, drawn_twigs, headline, label, lay, open_with, point_to, walk_to_the_end,
-}
-import ./rules/geometry { Point, point, side }
+import ./playing { choose, detail, drawn_twigs, headline, label, lay, open_with, walk_to_the_end }
+import ./pointing { drag, move_to, press_at, release, tap }
+import ./rules/geometry { point, side }
 import ./sample_twigs { all_astray, slat_to_jar, wall_to_slat }
 
 with test_tabs
 
 const prompt = "Choose a new peg for this end."
 
-fn drag(tab: BrowserTab, from: Point, to: Point) {
-  point_to(tab, F64(from.x), F64(from.y))
-  tab.pointer_down()
-  point_to(tab, F64(to.x), F64(to.y))
-  tab.pointer_up()
-}
-
-fn tap(tab: BrowserTab, peg: Point) { drag(tab, peg, peg) }
-
 test "with no twigs left, a drag moves an end, and one Undo takes it back" {
   tab = open_with(1, [wall_to_slat])
   expect headline(tab) == "Her route passes 3 of 4 crumbs."
-  drag(tab, point(115, 0), point(114, 52))
+  drag(tab, (115, 0), (114, 52))
   expect drawn_twigs(tab) == [slat_to_jar]
   expect headline(tab) == "Her route passes all 4 crumbs." and detail(tab) == "You moved a twig."
   walk_to_the_end(tab)
@@ -50,8 +40,8 @@ test "Enter moves an end, and Tab stops only at the held peg and those that are 
 
 test "two taps move an end to where the old twig would have been in the way" {
   tab = open_with(12, all_astray)
-  tap(tab, point(128, 84))
-  tap(tab, point(118, 78))
+  tap(tab, (128, 84))
+  tap(tab, (118, 78))
   expect drawn_twigs(tab) == all_astray[..3] + all_astray[4..] + [side(115, 100, 118, 78)]
 }
 
@@ -60,7 +50,7 @@ test "a moved twig is saved, other tabs show it, and the hints start again" {
   (first, second) = (open_with(12, all_astray), open_tab("/?cellar=12"))
   for _ in 0..2 { first.click("Hint") }
   expect first.count(css(".crossed")) == 1
-  drag(first, point(118, 66), point(118, 41))
+  drag(first, (118, 66), (118, 41))
   moved = all_astray[..2] + all_astray[3..] + [side(95, 54, 118, 41)]
   expect drawn_twigs(first) == moved and drawn_twigs(second) == moved
   expect first.count(css(".crossed")) == 0
@@ -74,7 +64,7 @@ test "a moved twig is saved, other tabs show it, and the hints start again" {
 
 test "a twig's other end can be moved too" {
   tab = open_with(12, all_astray)
-  drag(tab, point(95, 54), point(118, 41))
+  drag(tab, (95, 54), (118, 41))
   expect drawn_twigs(tab) == all_astray[..2] + all_astray[3..] + [side(118, 66, 118, 41)]
   expect headline(tab) == "Her route passes 2 of 8 crumbs, and 1 web."
 }
@@ -90,7 +80,7 @@ test "a peg with two twigs lifts neither, and nor does one with none" {
 
 test "while a twig is left, a drag from a twig's end lays another" {
   tab = open_with(7, [side(122, 88, 110, 65)])
-  drag(tab, point(110, 65), point(94, 88))
+  drag(tab, (110, 65), (94, 88))
   expect drawn_twigs(tab) == [side(122, 88, 110, 65), side(110, 65, 94, 88)]
 }
 
@@ -140,24 +130,18 @@ test "an end that's put back isn't a step, and leaves the hint" {
   tab = with_cross_shown()
   choose(tab, point(115, 0))
   expect drawn_twigs(tab).is_empty()
-  each(
-    choose(tab, point(115, 0)),
-    tab.press("escape"),
-    tap(tab, point(115, 0)),
-    tap(tab, point(80, 60)),
-  )
+  each(choose(tab, point(115, 0)), tab.press("escape"), tap(tab, (115, 0)), tap(tab, (80, 60)))
   expect_no_change(tab)
   expect detail(tab) == "Pick up the twig that's crossed out."
 }
 
 test "an end goes back if it's dropped on its own peg, on the floor or outside the cellar" {
   tab = with_cross_shown()
-  point_to(tab, 115, 0)
-  tab.pointer_down()
-  point_to(tab, 114, 52)
+  press_at(tab, (115, 0))
+  move_to(tab, (114, 52))
   expect drawn_twigs(tab).is_empty()
-  each(point_to(tab, 115, 0), point_to(tab, 80, 60), tab.hover("Cellars"))
-  tab.pointer_up()
+  each(move_to(tab, (115, 0)), move_to(tab, (80, 60)), tab.hover("Cellars"))
+  release(tab)
   expect_no_change(tab)
 }
 
@@ -211,11 +195,10 @@ test "the help explains how to move an end" {
 
 test "the keys still work after a drag that began on the twig itself" {
   tab = open_with(1, [wall_to_slat])
-  point_to(tab, 115.6, 4.5)
-  tab.pointer_down()
-  point_to(tab, 114, 52)
+  press_at(tab, (115.6, 4.5))
+  move_to(tab, (114, 52))
   expect drawn_twigs(tab).is_empty()
   tab.press("escape")
-  tab.pointer_up()
+  release(tab)
   expect drawn_twigs(tab) == [wall_to_slat]
 }

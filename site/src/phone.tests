@@ -1,6 +1,7 @@
 // Page tests on a phone, where the cellar stands on end.
 import test_tabs { BrowserTab, css, open_blank_tab }
 import ./playing { drawn_twigs }
+import ./pointing { move_to, press_at, release }
 import ./rules/geometry { side }
 import ./sample_twigs { wall_to_jar }
 
@@ -11,14 +12,15 @@ fn open_phone(address: Str) -> BrowserTab {
   tab.add_touch_screen()
   tab.resize(360, 780)
   tab.visit(address)
+  stage = tab.bounding_box(css(".stage"))
+  expect stage.height > stage.width
   tab
 }
 
 // Drags from the south wall, which is on the left, to the first cellar's jar.
 fn drag_to_jar(tab: BrowserTab) {
-  scale = tab.bounding_box(css(".stage")).width / 116.0
-  tab.finger_down(css(".stage"), 8.0 * scale, 123.0 * scale)
-  tab.finger_move(css(".stage"), 36.0 * scale, 122.0 * scale)
+  press_at(tab, (115, 100), :finger)
+  move_to(tab, (114, 72), :finger)
 }
 
 test "a finger lays a twig, unless its touch is canceled" {
@@ -27,28 +29,27 @@ test "a finger lays a twig, unless its touch is canceled" {
   tab.cancel_touch()
   expect tab.count(css(".twig, .draft")) == 0
   drag_to_jar(tab)
-  tab.finger_up()
+  release(tab, :finger)
   expect drawn_twigs(tab) == [wall_to_jar]
 }
 
 // The finger lands on the twig itself, which then leaves the page.
 fn drag_end_along_jar(tab: BrowserTab) {
-  scale = tab.bounding_box(css(".stage")).width / 116.0
-  tab.finger_down(css(".stage"), 32.0 * scale, 122.0 * scale)
-  tab.finger_move(css(".stage"), 36.0 * scale, 116.0 * scale)
+  press_at(tab, (114, 76), :finger)
+  move_to(tab, (108, 72), :finger)
   expect tab.count(css(".twig")) == 0
-  tab.finger_move(css(".stage"), 36.0 * scale, 110.0 * scale)
+  move_to(tab, (102, 72), :finger)
 }
 
 test "a finger moves an end, unless its touch is canceled" {
   tab = open_phone("/")
   drag_to_jar(tab)
-  tab.finger_up()
+  release(tab, :finger)
   drag_end_along_jar(tab)
   tab.cancel_touch()
   expect drawn_twigs(tab) == [wall_to_jar]
   drag_end_along_jar(tab)
-  tab.finger_up()
+  release(tab, :finger)
   expect drawn_twigs(tab) == [side(115, 100, 102, 72)]
 }
 

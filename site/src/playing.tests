@@ -11,12 +11,6 @@ pub fn lay(tab: BrowserTab, twigs: [Side]) {
   }
 }
 
-// Moves the mouse to a place on the cellar's floor.
-pub fn point_to(tab: BrowserTab, x: F64, y: F64) {
-  scale = tab.bounding_box(css(".stage")).width / 176.0
-  tab.point_at(css(".stage"), (x + 8.0) * scale, (y + 8.0) * scale)
-}
-
 pub fn open_with(depth: Int, twigs: [Side]) -> BrowserTab {
   tab = open_tab("/?cellar={depth}")
   lay(tab, twigs)
