@@ -1,12 +1,139 @@
-// Page tests of what outlasts a crash, or a new version of the page.
+// Page tests of saving, from an ordinary reload to a crash.
 import random
 import test_tabs { BrowserTab, TabStorageArea, css, open_blank_tab, open_tab, wait }
 import ./cellars/stairs { cellar_at }
 import ./playing { drawn_twigs, label, lay, walk_to_the_end }
 import ./rules/geometry { side }
-import ./sample_twigs { second_answer, slat_to_jar }
+import ./sample_saves { Visit, earlier_save, store_save }
+import ./sample_twigs { door_to_jar, second_answer, slat_to_jar, wall_to_jar }
 
 with test_tabs
+
+// What outlasts a reload.
+
+test "twigs and wins outlast a reload, and a failed walk isn't a win" {
+  tab = open_tab("/")
+  walk_to_the_end(tab)
+  lay(tab, [wall_to_jar])
+  tab.visit("/")
+  expect tab.is_visible("Cellar 1") and tab.count(css(".twig")) == 1
+  walk_to_the_end(tab)
+  tab.visit("/")
+  expect tab.address() == "/?cellar=2" and tab.count(css(".twig")) == 0
+}
+
+test "a win keeps the twigs that won it, and outlasts them" {
+  tab = open_tab("/?cellar=1")
+  lay(tab, [wall_to_jar])
+  walk_to_the_end(tab)
+  tab.reload()
+  expect tab.count(css(".twig")) == 1
+  tab.click("Clear")
+  walk_to_the_end(tab)
+  tab.reload()
+  tab.click("Cellars")
+  expect tab.texts(css("a.solved .name")) == ["1. The jam jar"]
+}
+
+test "a twig that was taken away stays away after a reload" {
+  tab = open_tab("/")
+  lay(tab, [wall_to_jar])
+  each(tab.click("Undo"), tab.click("Clear"), tab.press_in(css(".twig"), "enter"))
+  tab.reload()
+  expect tab.is_visible("1 twig left")
+}
+
+test "sound stays off after a reload" {
+  tab = open_tab("/")
+  tab.click("Turn sound off")
+  tab.reload()
+  expect tab.is_visible("Turn sound on")
+}
+
+// Saves that are damaged, or can't be written.
+
+test "a saved twig that breaks the rules is left out" {
+  tab = open_tab("/")
+  too_long = side(0, 0, 114, 72)
+  store_save(tab, :unsent, [Visit { depth: 1, twigs: [too_long, wall_to_jar] }])
+  tab.reload()
+  expect drawn_twigs(tab) == [wall_to_jar]
+}
+
+test "progress that can't be read starts afresh, and its text is kept" {
+  tab = open_tab("/?cellar=1")
+  area = each(TabStorageArea.local, TabStorageArea.unsent)
+  tab.store(area, "one-feeler", "gnawed by mice")
+  tab.reload()
+  expect tab.is_visible("1 twig left")
+  lay(tab, [wall_to_jar])
+  tab.reload()
+  expect tab.is_visible("0 twigs left")
+  expect tab.stored(area, "one-feeler.unread") == "gnawed by mice"
+}
+
+test "twigs that couldn't be saved stay on the floor when the player comes back to the tab" {
+  tab = open_tab("/?cellar=1")
+  if each(false, true) {
+    lay(tab, [door_to_jar])
+    tab.click("Clear")
+  }
+
+  tab.set_storage_full(true)
+  lay(tab, [wall_to_jar])
+  tab.hide()
+  tab.show()
+  expect drawn_twigs(tab) == [wall_to_jar]
+}
+
+// Two tabs that both save.
+
+test "two tabs keep each other's twigs" {
+  (first, second) = (open_tab("/?cellar=1"), open_tab("/?cellar=2"))
+  lay(first, cellar_at(1).answer)
+  lay(second, second_answer)
+  first.reload()
+  second.reload()
+  expect first.count(css(".twig")) == 1 and second.count(css(".twig")) == 3
+}
+
+test "a move in a tab that was left open doesn't erase the twigs that were laid in another" {
+  answer = cellar_at(12).answer
+  (forgotten, other) = (open_tab("/?cellar=12"), open_tab("/?cellar=12"))
+  lay(other, answer[1..])
+  other.close()
+  lay(forgotten, answer[..1])
+  forgotten.reload()
+  expect forgotten.count(css(".twig")) == 6
+}
+
+test "Undo and then Redo don't erase the twigs that were laid in another tab" {
+  answer = cellar_at(12).answer
+  first = open_tab("/?cellar=12")
+  lay(first, answer[..1])
+  second = open_tab("/?cellar=12")
+  lay(second, answer[1..])
+  second.close()
+  first.click("Undo")
+  first.click("Redo")
+  first.reload()
+  expect first.count(css(".twig")) == 6
+}
+
+test "a win doesn't erase another tab's twigs, and that tab's Clear doesn't erase the win" {
+  first = open_tab("/?cellar=1")
+  lay(first, [wall_to_jar])
+  first.click("Let her walk")
+  store_save(first, :unsent, [Visit { depth: 1, twigs: [door_to_jar] }], is_heard: false)
+  first.click("Skip to the end")
+  first.reload()
+  expect drawn_twigs(first) == [door_to_jar]
+  open_tab("/?cellar=1").click("Clear")
+  first.visit("/")
+  expect first.address() == "/?cellar=2"
+}
+
+// A crash. test/killed-browser.mjs tries a real one.
 
 data Saved { area: TabStorageArea, key: Text, text: Text? }
 
@@ -79,10 +206,7 @@ test "whatever a crash takes, the page ends up just as a reload would have left 
   }
 }
 
-// The earlier page wrote this, after a win in cellar 1 and one twig in cellar 2.
-const earlier_save = `{"visits":[`
-  + `{"depth":1,"twigs":[{"from":{"x":118,"y":22},"to":{"x":114,"y":52}}],"is_solved":true},`
-  + `{"depth":2,"twigs":[{"from":{"x":34,"y":26},"to":{"x":45,"y":0}}],"is_solved":false}]}`
+// What the earlier page saved.
 
 fn open_after_earlier_page() -> BrowserTab {
   tab = open_blank_tab()

@@ -1,64 +1,18 @@
-// Page tests of one cellar that's open in two tabs.
+// Page tests of keeping two tabs in step. saving.tests checks that neither erases the other's
+// saves.
 import random
 import test_tabs { BrowserTab, css, open_tab }
-import ./cellars/stairs { cellar_at }
 import ./playing { detail, drawn_twigs, label, lay }
 import ./rules/geometry { Side }
+import ./sample_saves { Visit, store_save }
 import ./sample_twigs { door_to_jar, second_answer, wall_to_jar }
 
 with test_tabs
 
-test "a move in a tab that was left open doesn't erase the twigs that were laid in another" {
-  answer = cellar_at(12).answer
-  (forgotten, other) = (open_tab("/?cellar=12"), open_tab("/?cellar=12"))
-  lay(other, answer[1..])
-  other.close()
-  lay(forgotten, answer[..1])
-  forgotten.reload()
-  expect forgotten.count(css(".twig")) == 6
-}
-
-test "Undo and then Redo don't erase the twigs that were laid in another tab" {
-  answer = cellar_at(12).answer
-  first = open_tab("/?cellar=12")
-  lay(first, answer[..1])
-  second = open_tab("/?cellar=12")
-  lay(second, answer[1..])
-  second.close()
-  first.click("Undo")
-  first.click("Redo")
-  first.reload()
-  expect first.count(css(".twig")) == 6
-}
-
-// Another tab saves a twig in the first cellar, and this one isn't told, as when it's frozen.
-fn lay_unheard(tab: BrowserTab) {
-  twig = `{"from":{"x":92,"y":100},"to":{"x":102,"y":72}}`
-  tab.store(
-    :unsent,
-    "one-feeler",
-    `{"visits":[{"depth":1,"twigs":[` + twig + `]}]}`,
-    is_heard: false,
-  )
-}
-
-test "a win doesn't erase another tab's twigs, and that tab's Clear doesn't erase the win" {
-  first = open_tab("/?cellar=1")
-  lay(first, [wall_to_jar])
-  first.click("Let her walk")
-  lay_unheard(first)
-  first.click("Skip to the end")
-  first.reload()
-  expect drawn_twigs(first) == [door_to_jar]
-  open_tab("/?cellar=1").click("Clear")
-  first.visit("/")
-  expect first.address() == "/?cellar=2"
-}
-
 test "a tab that missed a move catches up when it's shown" {
   tab = open_tab("/?cellar=1")
   tab.hide()
-  lay_unheard(tab)
+  store_save(tab, :unsent, [Visit { depth: 1, twigs: [door_to_jar] }], is_heard: false)
   tab.show()
   expect drawn_twigs(tab) == [door_to_jar]
 }
@@ -73,20 +27,6 @@ test "a move in another tab calls her home, unless it's in another cellar" {
   second.click("Clear")
   expect detail(first) == "The twigs were moved in another tab."
     and first.is_visible("Let her walk")
-}
-
-test "twigs that couldn't be saved stay on the floor when the player comes back to the tab" {
-  tab = open_tab("/?cellar=1")
-  if each(false, true) {
-    lay(tab, [door_to_jar])
-    tab.click("Clear")
-  }
-
-  tab.set_storage_full(true)
-  lay(tab, [wall_to_jar])
-  tab.hide()
-  tab.show()
-  expect drawn_twigs(tab) == [wall_to_jar]
 }
 
 type Step = lay_or_pick_up(Int) | clear | undo | redo | reload

@@ -2,7 +2,7 @@
 import test_tabs { css, open_tab }
 import ./playing { detail, headline, lay }
 import ./rules/geometry { side }
-import ./sample_twigs { seventh_answer }
+import ./sample_twigs { seventh_answer, wall_to_jar }
 
 with test_tabs
 
@@ -29,6 +29,15 @@ test "Undo puts back a twig that was picked up" {
   expect tab.count(css(".twig")) == 1
 }
 
+test "Undo doesn't outlast a visit" {
+  tab = open_tab("/?cellar=1")
+  lay(tab, [wall_to_jar])
+  tab.click("Clear")
+  expect tab.is_enabled("Undo")
+  tab.reload()
+  expect tab.is_disabled("Undo")
+}
+
 test "the keys play a cellar, and its hints and history stay behind" {
   tab = open_tab("/?cellar=7")
   for key in ["n", "h"] { tab.press(key) }
@@ -43,13 +52,6 @@ test "the game's keys do nothing while the help is open" {
   tab.press("w")
   tab.click("Back to the cellar")
   expect headline(tab) == "Her route passes 3 of 4 crumbs."
-}
-
-test "sound stays off after a reload" {
-  tab = open_tab("/")
-  tab.click("Turn sound off")
-  tab.reload()
-  expect tab.is_visible("Turn sound on")
 }
 
 test "random play never breaks the page" {
