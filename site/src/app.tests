@@ -1,8 +1,11 @@
 import test_tabs { css, open_tab, wait }
-import ./playing { choose, detail, headline, label, lay, walk_to_the_end }
-import ./pointing { move_to, press_at, release }
+import ./playing {
+  choose, detail, drawn_twigs, headline, label, lay, open_with, reopen_with, solved_cellars,
+  walk_to_the_end,
+}
+import ./pointing { move_to, press_at, release, tap }
 import ./rules/geometry { point, side }
-import ./sample_twigs { door_to_jar, wall_to_jar }
+import ./sample_twigs { door_to_jar, second_answer, slat_to_jar, wall_to_jar }
 
 with test_tabs
 
@@ -28,6 +31,19 @@ test "a twig brings the jar's crumb onto her route, and there's no second twig" 
   expect detail(tab) == "You have no twigs left. Move the end of one, or tap it to pick it up."
   tab.press_in(label(wall_to_jar), "enter")
   expect headline(tab) == "Her route passes 3 of 4 crumbs." and tab.count(css(".twig")) == 0
+}
+
+test "a twig that's refused isn't a step, and the page says why" {
+  tab = reopen_with(2, [second_answer[1]])
+  for (twig, reason) in [
+    (side(34, 50, 65, 44), "A twig can't cross a wall or another twig."),
+    (side(34, 50, 65, 56), "That would leave a gap too narrow for her."),
+    (side(24, 32, 44, 44), "A twig has to lie on the open floor."),
+  ] {
+    lay(tab, [twig])
+    expect detail(tab) == reason
+    expect drawn_twigs(tab) == [second_answer[1]] and tab.is_disabled("Undo")
+  }
 }
 
 test "holding a peg marks the pegs in reach, until Escape" {
@@ -113,6 +129,30 @@ test "picking up a twig while she's walking calls her home" {
   wait(20s)
   expect headline(tab) == "Her route passes 3 of 4 crumbs."
   expect tab.is_visible("0 of 4 crumbs eaten") and tab.count(css(".thread")) == 0
+}
+
+test "taking hold of a peg calls her home, and her walk doesn't count" {
+  tab = open_with(1, [slat_to_jar])
+  tab.click("Let her walk")
+  expect headline(tab) == "She's on her way…" and tab.count(css(".thread")) == 1
+  tap(tab, (68, 100))
+  expect tab.attribute("Peg at 68, 100", "aria-pressed") == "true"
+  expect tab.count(css(".thread")) == 0 and tab.is_visible("0 of 4 crumbs eaten")
+  expect headline(tab) == "Her route passes all 4 crumbs."
+  wait(12s)
+  expect solved_cellars(tab).is_empty()
+}
+
+test "a double click on the main button takes one step, and not the next as well" {
+  tab = open_with(1, [slat_to_jar])
+  tab.click("Let her walk")
+  wait(1s)
+  tab.double_click("Skip to the end")
+  expect tab.is_visible("Cellar 1") and headline(tab) == "Home, with every crumb!"
+  wait(1s)
+  tab.double_click("Next cellar")
+  expect tab.is_visible("Cellar 2") and headline(tab) == "Her route passes 1 of 5 crumbs."
+  expect tab.is_visible("Let her walk") and tab.count(css(".thread")) == 0
 }
 
 test "crumbs that are eaten out of order are listed as she ate them" {

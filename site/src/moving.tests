@@ -1,6 +1,8 @@
 // Page tests of moving the end of a twig.
 import test_tabs { BrowserTab, css, open_tab }
-import ./playing { choose, detail, drawn_twigs, headline, label, lay, open_with, walk_to_the_end }
+import ./playing {
+  choose, detail, drawn_twigs, headline, label, lay, open_with, reopen_with, walk_to_the_end,
+}
 import ./pointing { drag, move_to, press_at, release, tap }
 import ./rules/geometry { point, side }
 import ./sample_twigs { all_astray, slat_to_jar, wall_to_slat }
@@ -115,8 +117,7 @@ test "the forecast still counts a twig whose end is held" {
 
 // The first cellar, with its twig crossed out and nothing to undo.
 fn with_cross_shown() -> BrowserTab {
-  tab = open_with(1, [wall_to_slat])
-  tab.reload()
+  tab = reopen_with(1, [wall_to_slat])
   for _ in 0..2 { tab.click("Hint") }
   tab
 }
@@ -155,6 +156,34 @@ test "an end that's refused goes back, and the page says why" {
   lay(tab, [side(115, 0, peg.x, peg.y)])
   expect_no_change(tab)
   expect detail(tab) == reason
+}
+
+test "an end that's carried from the peg that stayed goes back, unless it's taken to a new peg" {
+  (last, words) = each(
+    ((118.0, 22.0), "A twig has to run from one peg to another."),
+    ((115.0, 0.0), "Drag between two pegs, or tap each in turn."),
+    ((80.0, 60.0), "Drag between two pegs, or tap each in turn."),
+  )
+  tab = reopen_with(1, [wall_to_slat])
+  tap(tab, (115, 0))
+  press_at(tab, (118, 22))
+  move_to(tab, (114, 52))
+  move_to(tab, last)
+  release(tab)
+  expect detail(tab) == words and drawn_twigs(tab) == [wall_to_slat]
+  expect tab.count(css(`.peg[aria-pressed="true"]`)) == 0 and tab.is_disabled("Undo")
+}
+
+test "a right click puts an end back, and picks no twig up" {
+  tab = reopen_with(1, [wall_to_slat])
+  tap(tab, (115, 0))
+  expect drawn_twigs(tab).is_empty() and tab.count(css(`.peg[aria-pressed="true"]`)) == 1
+  for place in [(114.0, 52.0), (116.5, 11.0)] {
+    move_to(tab, place)
+    tab.right_click(css(".stage"))
+    expect drawn_twigs(tab) == [wall_to_slat] and tab.is_disabled("Undo")
+    expect tab.count(css(`.peg[aria-pressed="true"]`)) == 0
+  }
 }
 
 test "a held end is never saved as missing, and she walks with it back in place" {

@@ -17,6 +17,13 @@ pub fn open_with(depth: Int, twigs: [Side]) -> BrowserTab {
   tab
 }
 
+// The same, but with nothing to undo.
+pub fn reopen_with(depth: Int, twigs: [Side]) -> BrowserTab {
+  tab = open_with(depth, twigs)
+  tab.reload()
+  tab
+}
+
 // The twigs that are drawn, as their labels give them.
 pub fn drawn_twigs(tab: BrowserTab) -> List<Side> {
   List.filled_by(tab.count(css(".twig")), i => {
@@ -42,4 +49,10 @@ pub fn detail(tab: BrowserTab) -> Text { tab.texts(css(".report span")).join("")
 pub fn walk_to_the_end(tab: BrowserTab) {
   tab.click("Let her walk")
   tab.click("Skip to the end")
+}
+
+// Opens the list of cellars, and leaves it open.
+pub fn solved_cellars(tab: BrowserTab) -> List<Text> {
+  tab.click("Cellars")
+  tab.texts(css("a.solved .name"))
 }

@@ -20,7 +20,10 @@ pub fn store_save(tab: BrowserTab, area: TabStorageArea, visits: [Visit], is_hea
 // A field that has its default is left out, which the page has to be able to read too.
 fn visit_text(visit: Visit) -> Text {
   var fields: List<Text> = [field("depth", "{visit.depth}")]
-  if not visit.twigs.is_empty() { fields.push(field("twigs", list(visit.twigs.map(twig_text)))) }
+  if not visit.twigs.is_empty() {
+    fields.push(field("twigs", list(visit.twigs.map(twig_text))))
+  }
+
   if visit.is_solved { fields.push(field("is_solved", "true")) }
   object(fields)
 }

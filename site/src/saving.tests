@@ -2,7 +2,7 @@
 import random
 import test_tabs { BrowserTab, TabStorageArea, css, open_blank_tab, open_tab, wait }
 import ./cellars/stairs { cellar_at }
-import ./playing { drawn_twigs, label, lay, walk_to_the_end }
+import ./playing { detail, drawn_twigs, label, lay, open_with, solved_cellars, walk_to_the_end }
 import ./rules/geometry { side }
 import ./sample_saves { Visit, earlier_save, store_save }
 import ./sample_twigs { door_to_jar, second_answer, slat_to_jar, wall_to_jar }
@@ -31,8 +31,7 @@ test "a win keeps the twigs that won it, and outlasts them" {
   tab.click("Clear")
   walk_to_the_end(tab)
   tab.reload()
-  tab.click("Cellars")
-  expect tab.texts(css("a.solved .name")) == ["1. The jam jar"]
+  expect solved_cellars(tab) == ["1. The jam jar"]
 }
 
 test "a twig that was taken away stays away after a reload" {
@@ -225,8 +224,7 @@ test "what the earlier page saved is kept, and a twig of its that's cleared stay
   expect drawn_twigs(tab).is_empty()
   tab.visit("/?cellar=1")
   expect drawn_twigs(tab) == [slat_to_jar]
-  tab.click("Cellars")
-  expect tab.texts(css("a.solved .name")) == ["1. The jam jar"]
+  expect solved_cellars(tab) == ["1. The jam jar"]
 }
 
 test "a tab that still has the earlier page loses no move, and brings back no twig that was cleared" {
@@ -241,6 +239,30 @@ test "a tab that still has the earlier page loses no move, and brings back no tw
   for depth in 1..=2 {
     tab.visit("/?cellar={depth}")
     expect drawn_twigs(tab).is_empty()
+  }
+}
+
+test "a win in a tab that still has the earlier page shows at once, and disturbs no other cellar" {
+  tab = open_with(2, second_answer[..1])
+  said = detail(tab)
+  store_save(tab, :local, [Visit { depth: 1, twigs: [slat_to_jar], is_solved: true }])
+  expect drawn_twigs(tab) == second_answer[..1] and detail(tab) == said
+  expect solved_cellars(tab) == ["1. The jam jar"]
+  tab.click(css("a.solved"))
+  expect tab.is_visible("Cellar 1") and drawn_twigs(tab) == [slat_to_jar]
+}
+
+test "the sound that the earlier page left off can be turned on and off, in every tab" {
+  (first, second) = (open_after_earlier_page(), open_tab("/"))
+  for (pressed, offered) in [
+    ("Turn sound on", "Turn sound off"), ("Turn sound off", "Turn sound on"),
+  ] {
+    first.click(pressed)
+    expect first.is_visible(offered) and second.is_visible(offered)
+    for tab in [first, second] {
+      tab.reload()
+      expect tab.is_visible(offered)
+    }
   }
 }
 

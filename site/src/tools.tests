@@ -1,8 +1,8 @@
 // Page tests of Undo, Clear and the keys.
 import test_tabs { css, open_tab }
-import ./playing { detail, headline, lay }
+import ./playing { detail, drawn_twigs, headline, lay, open_with }
 import ./rules/geometry { side }
-import ./sample_twigs { seventh_answer, wall_to_jar }
+import ./sample_twigs { seventh_answer, wall_to_jar, wall_to_slat }
 
 with test_tabs
 
@@ -21,10 +21,21 @@ test "Undo takes back Clear and a twig, but a refused twig isn't a step" {
   expect tab.is_visible("1 twig left")
 }
 
+test "Clear, Undo and Redo each say what they did" {
+  tab = open_with(1, [wall_to_slat])
+  tab.click("Clear")
+  expect detail(tab) == "You picked up all the twigs." and drawn_twigs(tab).is_empty()
+  tab.click("Undo")
+  expect detail(tab) == "Undone." and drawn_twigs(tab) == [wall_to_slat]
+  tab.click("Redo")
+  expect detail(tab) == "Redone." and drawn_twigs(tab).is_empty()
+}
+
 test "Undo puts back a twig that was picked up" {
   tab = open_tab("/?cellar=7")
   lay(tab, seventh_answer[..1])
   tab.press_in(css(".twig"), "space")
+  expect detail(tab) == "You picked up a twig."
   tab.press("ctrl+z")
   expect tab.count(css(".twig")) == 1
 }
