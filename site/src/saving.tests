@@ -242,6 +242,14 @@ test "a tab that still has the earlier page loses no move, and brings back no tw
   }
 }
 
+test "the earlier page's save is copied as this page opens, and is left as it was" {
+  tab = open_after_earlier_page()
+  expect tab.stored(:local, "one-feeler") == earlier_save
+  expect tab.stored(:local, "one-feeler-taken-in") == earlier_save
+  expect tab.stored(:unsent, "one-feeler")
+    == earlier_save.replace(`}]}`, `}],"saved_at":"1970-01-01T00:00:00.000Z"}`)
+}
+
 test "a win in a tab that still has the earlier page shows at once, and disturbs no other cellar" {
   tab = open_with(2, second_answer[..1])
   said = detail(tab)

@@ -4,8 +4,8 @@ import widgets/dialog
 import ../cellars/stairs { Depth, cellar_at }
 import ../drawing/svg
 import ../play/game
-import ../play/progress
 import ../rules/vector { beside }
+import ../saves/progress
 
 pub view Picker(on.close) {
   last = progress.last_listed(game.depth)

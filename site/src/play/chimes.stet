@@ -1,22 +1,19 @@
 // Each crumb rings a note, so crumbs that are eaten in order make a rising scale.
 import browser
-import storage
 import ../rules/outing { Ending }
+import ../saves/slots
 import ./game
 import ./walk
 
 const lowest_hertz = 392.0
 const pentatonic = [0, 2, 4, 7, 9]
 
-// Only :unsent outlasts a killed browser. Earlier versions of the page saved in :local.
-live earlier = storage.slot("one-feeler-sound", true)
-live setting = storage.slot("one-feeler-sound", @earlier.value, area: :unsent)
-pub live is_on = @setting.value
+pub live is_on = slots.current_sound.value
 
 // A browser allows sound only after a click or a key press, so this is made for the first note.
 var audio: AudioContext? = none
 
-pub fn toggle() { @setting.set(not @is_on) }
+pub fn toggle() { slots.current_sound.set(not @is_on) }
 
 task ring_for_crumb {
   restart on walk.collected

@@ -6,9 +6,10 @@ import ../rules/advice { Advice }
 import ../rules/board { Board, Move }
 import ../rules/geometry { Point, Side }
 import ../rules/vector { Vector }
+import ../saves/crash
+import ../saves/progress
 import ./hand { Gesture, Hand }
 import ./hint { Hint }
-import ./progress
 import ./walk
 import ./words
 
@@ -73,7 +74,7 @@ task follow_other_tabs {
 
   saved = Board.with_twigs(@played.cellar, @saved_twigs)
   if saved.twigs == @played.twigs { return }
-  if progress.is_older_than_page() {
+  if crash.were_twigs_recovered() {
     @history.clear()
     start_afresh("")
   } else {

@@ -1,68 +1,19 @@
 // What the browser remembers: which cellars are solved, and the twigs that were left in each.
 import json { Json }
-import storage
 import ../cellars/named
 import ../cellars/stairs { Depth, deepest }
 import ../rules/geometry { Side }
 
-data Visit { depth: Int, twigs: List<Side> = [], is_solved: Bool = false }
+pub data Visit { depth: Int, twigs: List<Side> = [], is_solved: Bool = false }
 Visit is Json
 
-data Diary { visits: List<Visit> = [], saved_at: Moment? = none }
-Diary is Json
+// `saved_at` is when twigs or a win were last recorded, which the earlier page didn't note.
+pub type Diary { visits: List<Visit> = [], saved_at: Moment? = none }
+pub Diary is Json
 
-// Only :unsent outlasts a killed browser. Earlier versions of the page saved in :local.
-live earlier = storage.slot("one-feeler", Diary {})
-live diary = storage.slot("one-feeler", @earlier.value, area: :unsent)
+pub fn Diary.new() -> Diary { Diary {} }
 
-// Holds `earlier` as it was last taken in. It's in :local too, so a crash sets both back alike.
-const taken_in_key = "one-feeler-taken-in"
-
-var opened_at = Clock.now()
-
-// What a crash took comes back as another tab's move does, but it's older than the page.
-pub fn is_older_than_page() -> Bool { (@diary.value.saved_at else Moment.epoch()) < @opened_at }
-
-// A tab that still has an earlier version of the page may save at any time.
-task follow_earlier {
-  restart on @earlier.value
-
-  take_in_earlier()
-}
-
-fn take_in_earlier() {
-  @earlier.read_again()
-  before = json.try_decode<Diary>(Storage.get(:local, taken_in_key) else "") else Diary {}
-  after = @earlier.value
-  if before == after { return }
-
-  // Unless that's noted first, the same twigs would be taken in again, over newer ones.
-  if not Storage.set(:local, taken_in_key, json.encode(after)) { return }
-  @diary.change(it => {
-    it.take_in(before, after)
-
-    // A slot doesn't save a value that's the same as its default.
-    it.saved_at = it.saved_at else Moment.epoch()
-  })
-}
-
-// A save is what moves unreadable text to "one-feeler.unread", and nothing else saves there now.
-task set_aside_unreadable {
-  run while @earlier.is_unreadable
-
-  @earlier.set(Diary { saved_at: Clock.now() })
-}
-
-// A tab that's frozen, or kept for the Back button, doesn't hear of what other tabs save.
-task catch_up {
-  loop {
-    await Window.wait_for(["visibilitychange"])
-    @diary.read_again()
-    @earlier.read_again()
-  }
-}
-
-fn Diary.visit_to(self, depth: Int) -> Visit {
+pub fn Diary.visit_to(self, depth: Int) -> Visit {
   @visits.first_where(visit => visit.depth == depth) else Visit { depth }
 }
 
@@ -78,8 +29,21 @@ fn Diary.write(edit self, take visit: Visit) {
   @visits.push(visit)
 }
 
+pub fn Diary.record(edit self, take visit: Visit, now: Moment) {
+  @write(visit)
+  @saved_at = now
+}
+
+pub fn Diary.was_saved_before(self, moment: Moment) -> Bool {
+  (@saved_at else Moment.epoch()) < moment
+}
+
+// A slot skips a write that would leave it at its default, which is a blank diary or the earlier
+// page's. Neither has a time, so giving a diary one gets it written. A time that it has is kept.
+pub fn Diary.force_a_write(edit self, stand_in: Moment) { @saved_at = @saved_at else stand_in }
+
 // Takes the wins of another diary, and the twigs that it has changed since it was `before`.
-fn Diary.take_in(edit self, before: Diary, after: Diary) {
+pub fn Diary.take_in(edit self, before: Diary, after: Diary) {
   claim every depth: Int {
     @visit_to(depth).is_solved
       == ((old self).visit_to(depth).is_solved or after.visit_to(depth).is_solved)
@@ -123,7 +87,7 @@ spec fn Diary.has_moved(self, depth: Int, before: Diary) -> Bool {
 }
 
 // The list of cellars goes down to this one, so the deep ones appear as they're reached.
-fn Diary.last_listed(self, current: Depth) -> Depth {
+pub fn Diary.last_listed(self, current: Depth) -> Depth {
   // No cellar that the player has come to drops off the list, and it goes no further than those.
   claim every depth in 1..=deepest {
     if @has_reached(depth, current) { depth <= result }
@@ -150,28 +114,3 @@ spec fn Diary.has_reached(self, depth: Int, current: Depth) -> Bool {
     or not visit.twigs.is_empty()
     or @visit_to(depth - 1).is_solved
 }
-
-pub fn is_solved(depth: Int) -> Bool { @diary.value.visit_to(depth).is_solved }
-pub fn twigs_in(depth: Int) -> List<Side> { @diary.value.visit_to(depth).twigs }
-pub fn last_listed(current: Depth) -> Depth { @diary.value.last_listed(current) }
-
-pub fn first_unsolved() -> Depth {
-  for depth in 1..=deepest {
-    if not is_solved(depth) { return depth }
-  }
-
-  1
-}
-
-fn save(depth: Int, changed: pure fn(Visit) -> Visit) {
-  // If storage was full until now, taking in later would put old twigs over these.
-  take_in_earlier()
-  now = Clock.now()
-  @diary.change(it => {
-    it.write(changed(it.visit_to(depth)))
-    it.saved_at = now
-  })
-}
-
-pub fn save_twigs(depth: Int, twigs: [Side]) { save(depth, visit => Visit { ..visit, twigs }) }
-pub fn mark_solved(depth: Int) { save(depth, visit => Visit { ..visit, is_solved: true }) }
