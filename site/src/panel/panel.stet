@@ -70,14 +70,14 @@ view Report() {
       <strong>{words.verdict(outcome.ending)}</strong>
       <span>{words.account(outcome, game.played.cellar)}</span>
     } else if walk.is_walking {
-      <strong>"She's on her way…"</strong>
+      <strong>{words.on_her_way}</strong>
     } else {
       <strong>{words.forecast(game.played)}</strong>
       <span>
         if game.lifted is not none {
-          "Choose a new peg for this end."
+          {words.how_to_move_end}
         } else if game.notice.is_empty() {
-          "Drag between two pegs, or tap each in turn."
+          {words.how_to_lay}
         } else {
           {game.notice}
         }

@@ -43,7 +43,11 @@ pub fn run(command: Command) {
     :descend => router.push("?cellar={game.depth + 1}")
     :undo => game.step_back()
     :redo => game.step_forward()
-    :clear => game.clear()
-    :hint => if game.hinted_move is some(move) { game.make(move) } else { game.ask_for_hint() }
+    :clear => game.make(:clear)
+    :hint => if game.hinted_move is some(move) {
+      game.make(:move(move))
+    } else {
+      game.ask_for_hint()
+    }
   }
 }

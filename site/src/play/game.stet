@@ -8,7 +8,8 @@ import ../rules/geometry { Point, Side }
 import ../rules/vector { Vector }
 import ../saves/crash
 import ../saves/progress
-import ./hand { Gesture, Hand }
+import ./change { Change }
+import ./hand { Hand }
 import ./hint { Hint }
 import ./walk
 import ./words
@@ -58,11 +59,8 @@ task follow_address {
   }
 
   if wanted == @depth { return }
-  start_afresh("")
   @depth = wanted
-  @played = as_it_was_left(wanted)
-  @history.clear()
-  @shown = none
+  show_as_opened(as_it_was_left(wanted))
 }
 
 live saved_twigs = progress.twigs_in(@depth)
@@ -75,15 +73,10 @@ task follow_other_tabs {
   saved = Board.with_twigs(@played.cellar, @saved_twigs)
   if saved.twigs == @played.twigs { return }
   if crash.were_twigs_recovered() {
-    @history.clear()
-    start_afresh("")
+    show_as_opened(saved)
   } else {
-    @history.record(@played)
-    start_afresh("The twigs were moved in another tab.")
+    show_as_step(saved, words.moved_in_another_tab)
   }
-
-  @played = saved
-  @shown = none
 }
 
 task record_win {
@@ -106,70 +99,37 @@ pub fn point_away() { @player.leave() }
 pub fn let_go() { @player = Hand() }
 
 pub fn release(pointer: Int, spot: Vector) {
-  if @player.release(pointer, spot, @played) is some(gesture) { finish(gesture) }
+  if @player.release(pointer, spot, @played) is some(change) { make(change) }
 }
 
 pub fn choose(peg: Point) {
-  if @player.choose(peg, @played) is some(gesture) { finish(gesture) }
+  if @player.choose(peg, @played) is some(change) { make(change) }
 }
 
-fn finish(gesture: Gesture) {
-  match gesture {
-    :lay(twig) => lay(twig)
-    :pick_up(twig) => pick_up(twig)
-    :move_end(twig, to) => move_end(twig, to)
-  }
-}
-
-pub fn make(move: Move) {
-  match move {
-    :lay(twig) => lay(twig)
-    :pick_up(twig) => pick_up(twig)
-  }
-}
-
-fn lay(twig: Side) {
-  before = @played
-  if @played.lay(twig) is some(refusal) {
+pub fn make(change: Change) {
+  var after = copy @played
+  if change.apply(edit after) is some(refusal) {
     start_afresh(words.refused(refusal))
     return
   }
 
-  @history.record(before)
-  keep_change(words.laid(@played.effect_of(twig)))
-}
-
-fn pick_up(twig: Side) {
-  @history.record(@played)
-  @played.pick_up(twig)
-  keep_change("You picked up a twig.")
-}
-
-fn move_end(twig: Side, to: Point) {
-  before = @played
-  if @played.move_end(twig, to) is some(refusal) {
-    start_afresh(words.refused(refusal))
-    return
-  }
-
-  @history.record(before)
-  keep_change("You moved a twig.")
-}
-
-pub fn clear() {
-  @history.record(@played)
-  @played = Board(@played.cellar)
-  keep_change("You picked up all the twigs.")
+  news = words.changed(change, after)
+  show_as_step(after, news)
+  save()
 }
 
 pub fn step_back() {
-  @history.undo(edit @played)
-  keep_change("Undone.")
+  var earlier = copy @played
+  @history.undo(edit earlier)
+  show(earlier, words.undone)
+  save()
 }
 
 pub fn step_forward() {
-  @history.redo(edit @played)
-  keep_change("Redone.")
+  var later = copy @played
+  @history.redo(edit later)
+  show(later, words.redone)
+  save()
 }
 
 pub fn ask_for_hint() {
@@ -181,8 +141,26 @@ pub fn ask_for_hint() {
   start_afresh(words.hinted(next, @played))
 }
 
-fn keep_change(news: Str) {
-  progress.save_twigs(@depth, @played.twigs)
+pub fn set_out() {
+  start_afresh("")
+  walk.start(@played)
+}
+
+fn save() { progress.save_twigs(@depth, @played.twigs) }
+
+fn show_as_opened(take next: Board) {
+  @history.clear()
+  show(next, "")
+}
+
+fn show_as_step(take next: Board, news: Str) {
+  @history.record(@played)
+  show(next, news)
+}
+
+// Nothing else changes `played`, so no hint, held peg or walk outlasts the twigs that it was for.
+fn show(take next: Board, news: Str) {
+  @played = next
   @shown = none
   start_afresh(news)
 }
@@ -191,9 +169,4 @@ fn start_afresh(news: Str) {
   let_go()
   walk.clear()
   @notice = news
-}
-
-pub fn set_out() {
-  start_afresh("")
-  walk.start(@played)
 }

@@ -1,16 +1,14 @@
-// Turns presses and releases into gestures. A twig is laid by dragging from one peg to another, or
+// Turns presses and releases into changes. A twig is laid by dragging from one peg to another, or
 // by tapping each in turn, and it's picked up by tapping it. With none left, an end is moved as a
 // twig is laid.
 import ../rules/board { Board }
 import ../rules/geometry { Point, Side }
 import ../rules/vector { Vector, middle }
+import ./change { Change }
 
 const peg_range = 7.0
 const twig_range = 4.0
 const shortest_drag = 4.0
-
-// Unlike a hint's moves, these include moving an end. That twig is named from the peg that stays.
-pub type Gesture = lay(Side) | pick_up(Side) | move_end(twig: Side, to: Point)
 
 data Press { pointer: Int, origin: Vector, is_drag: Bool = false, has_left_peg: Bool = false }
 
@@ -51,11 +49,11 @@ pub fn Hand.move_to(edit self, spot: Vector, played: Board) {
 
 pub fn Hand.leave(edit self) { @spot = none }
 
-pub fn Hand.release(edit self, pointer: Int, spot: Vector, played: Board) -> Gesture? {
+pub fn Hand.release(edit self, pointer: Int, spot: Vector, played: Board) -> Change? {
   if @pressed?.pointer != pointer { return none }
   @move_to(spot, played)
   press = try @pressed.take()
-  if not press.is_drag and @twig_under(played) is some(twig) { return :pick_up(twig) }
+  if not press.is_drag and @twig_under(played) is some(twig) { return :move(:pick_up(twig)) }
   peg = peg_near(spot, played) else {
     @held = none
     return none
@@ -69,7 +67,7 @@ pub fn Hand.release(edit self, pointer: Int, spot: Vector, played: Board) -> Ges
 }
 
 // Takes hold of a peg, lets go of it again, or brings a twig to it from the one that's held.
-pub fn Hand.choose(edit self, peg: Point, played: Board) -> Gesture? {
+pub fn Hand.choose(edit self, peg: Point, played: Board) -> Change? {
   from = @held.take() else {
     @held = peg
     return none
@@ -77,7 +75,7 @@ pub fn Hand.choose(edit self, peg: Point, played: Board) -> Gesture? {
 
   if from == peg { return none }
   if played.lifted_at(from) is some(twig) { return :move_end(twig, peg) }
-  :lay(Side { from, to: peg })
+  :move(:lay(Side { from, to: peg }))
 }
 
 // The twig that would be tried if the gesture ended here.

@@ -5,19 +5,19 @@ import ../rules/samples { board_with, east_twig, two_crates, west_twig }
 fn sample() -> Board { board_with(two_crates(), [east_twig]) }
 fn at(x: F64, y: F64) -> Vector { Vector { x, y } }
 
-fn drag(edit player: Hand, from: Vector, to: Vector) -> Gesture? {
+fn drag(edit player: Hand, from: Vector, to: Vector) -> Change? {
   player.press(1, from)
   player.move_to(to, sample())
   player.release(1, to, sample())
 }
 
-fn tap(edit player: Hand, spot: Vector) -> Gesture? { drag(edit player, spot, spot) }
+fn tap(edit player: Hand, spot: Vector) -> Change? { drag(edit player, spot, spot) }
 
 test "a drag or two taps lay a twig between the nearest pegs" {
   var player = Hand()
-  expect drag(edit player, at(42, 58), at(47, 43)) == :lay(west_twig)
+  expect drag(edit player, at(42, 58), at(47, 43)) == :move(:lay(west_twig))
   expect tap(edit player, at(42, 58)) is none
-  expect tap(edit player, at(47, 43)) == :lay(west_twig)
+  expect tap(edit player, at(47, 43)) == :move(:lay(west_twig))
   expect player.held is none
 }
 
@@ -34,12 +34,12 @@ test "a peg is let go by tapping it again, tapping the floor or dropping on the 
 test "a drag starts from its own peg, even if another was held" {
   var player = Hand()
   _ = tap(edit player, at(0, 0))
-  expect drag(edit player, at(40, 60), at(45, 40)) == :lay(west_twig)
+  expect drag(edit player, at(40, 60), at(45, 40)) == :move(:lay(west_twig))
 }
 
 test "tapping a twig picks it up, but tapping its end holds that peg" {
   var player = Hand()
-  expect tap(edit player, at(79, 50)) == :pick_up(east_twig)
+  expect tap(edit player, at(79, 50)) == :move(:pick_up(east_twig))
   expect tap(edit player, at(76, 42)) is none and player.held == point(75, 40)
 }
 

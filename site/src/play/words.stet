@@ -1,11 +1,20 @@
-// What the page says about moves, hints and outings.
+// What the page says as the game goes on: its prompts, and its news of moves, hints and outings.
 import ../rules/advice { Advice }
 import ../rules/board { Board, Effect, Refusal }
 import ../rules/cellar { Cellar }
 import ../rules/forecast { Forecast }
 import ../rules/geometry { Point, Side }
 import ../rules/outing { Ending, Outing }
+import ./change { Change }
 import ./hint { Hint }
+
+pub const how_to_lay = "Drag between two pegs, or tap each in turn."
+pub const how_to_move_end = "Choose a new peg for this end."
+pub const on_her_way = "She's on her way…"
+
+pub const undone = "Undone."
+pub const redone = "Redone."
+pub const moved_in_another_tab = "The twigs were moved in another tab."
 
 pub fn place_name(peg: Point) -> Text { "{peg.x}, {peg.y}" }
 pub fn span_name(twig: Side) -> Text { "from {place_name(twig.from)} to {place_name(twig.to)}" }
@@ -20,7 +29,16 @@ pub table refused(refusal: Refusal) -> Str {
   :too_tight    => "That would leave a gap too narrow for her."
 }
 
-pub table laid(effect: Effect) -> Str {
+pub fn changed(change: Change, after: Board) -> Text {
+  match change {
+    :move(:lay(twig)) => laid(after.effect_of(twig))
+    :move(:pick_up(_)) => "You picked up a twig."
+    :move_end(_, _) => "You moved a twig."
+    :clear => "You picked up all the twigs."
+  }
+}
+
+table laid(effect: Effect) -> Str {
   :merges => "That twig joins two circuits into one."
   :splits => "That twig splits a circuit, and shuts part of the room away."
 }

@@ -13,8 +13,8 @@ pub view Twigs() {
       role="button"
       tabindex="0"
       aria-label="Pick up the twig {span_name(twig)}"
-      on.keydown.enter={game.make(:pick_up(twig))}
-      on.keydown.space.prevent={game.make(:pick_up(twig))}
+      on.keydown.enter={game.make(:move(:pick_up(twig)))}
+      on.keydown.space.prevent={game.make(:move(:pick_up(twig)))}
     >
       <g transform={svg.on_side(twig)}><Twig length={F64(twig.length_squared()).sqrt()}/></g>
     </g>
