@@ -8,9 +8,19 @@ import ./change { Change }
 
 const peg_range = 7.0
 const twig_range = 4.0
-const shortest_drag = 4.0
+const longest_tap = 4.0
 
-data Press { pointer: Int, origin: Vector, is_drag: Bool = false, has_left_peg: Bool = false }
+// A press begins as a tap. It's a slide once it has gone further than `longest_tap`, and a drag
+// once it has also left the peg that it began on. It never turns back.
+type Stroke = tap | slide | drag
+
+data Press { pointer: Int, origin: Vector, stroke: Stroke = :tap }
+
+// `peg` is one that a new twig starts from, and `end` is the lifted end of a twig.
+type Holding = nothing | peg | end
+
+// Where a press is let go. It's only on a twig if nothing is held.
+type Landing = twig(Side) | held_peg | other_peg(Point) | floor
 
 pub type Hand {
   // The peg that a new twig starts from, or that a twig's end has been lifted from.
@@ -34,36 +44,64 @@ pub fn Hand.press(edit self, pointer: Int, spot: Vector) {
 
 pub fn Hand.forget_press(edit self) { @pressed = none }
 
+pub fn Hand.leave(edit self) { @spot = none }
+
 pub fn Hand.move_to(edit self, spot: Vector, played: Board) {
   @spot = spot
-  anchor = @anchor(played)
-  if edit @pressed is some(press) and spot.distance(press.origin) > shortest_drag {
-    press.is_drag = true
-    start = peg_near(press.origin, played) else @held
-    if peg_near(spot, played) != start { press.has_left_peg = true }
+  press = @pressed else return
+  if spot.distance(press.origin) <= longest_tap { return }
 
-    // A clumsy tap keeps what's in hand, and so does a drag from the peg that it's tied to.
-    if @held is none or (press.has_left_peg and start != anchor) { @held = start }
-  }
+  // A press on the bare floor counts as one on the held peg.
+  start = peg_near(press.origin, played) else @held
+  is_drag = press.stroke == :drag or peg_near(spot, played) != start
+  stroke: Stroke = if is_drag { :drag } else { :slide }
+  @pressed = Press { ..press, stroke }
+  if takes_hold(stroke, @holding(played), start == @anchor(played)) { @held = start }
 }
 
-pub fn Hand.leave(edit self) { @spot = none }
+// Whether a press takes hold of the peg that it began on, before it's let go.
+table takes_hold(stroke: Stroke, holding: Holding, began_on_anchor: Bool) -> Bool {
+  :tap   | _        | _     => false
+  _      | :nothing | _     => true
+  // A slide may be a clumsy second tap, so it keeps what's in hand.
+  :slide | _        | _     => false
+  // A drag from the peg that the twig in hand is tied to carries it, and any other starts afresh.
+  :drag  | _        | true  => false
+  :drag  | _        | false => true
+}
 
 pub fn Hand.release(edit self, pointer: Int, spot: Vector, played: Board) -> Change? {
   if @pressed?.pointer != pointer { return none }
   @move_to(spot, played)
   press = try @pressed.take()
-  if not press.is_drag and @twig_under(played) is some(twig) { return :move(:pick_up(twig)) }
-  peg = peg_near(spot, played) else {
-    @held = none
-    return none
+  match (press.stroke, @holding(played), @landing(played)) {
+    // With nothing held, a tap picks up a twig or takes hold of a peg.
+    (:tap, :nothing, :twig(twig)) => return :move(:pick_up(twig))
+    (:tap, :nothing, :other_peg(peg)) => @held = peg
+    (_, :nothing, _) => {}
+
+    // Any press that ends on another peg brings the twig in hand to it.
+    (_, _, :other_peg(peg)) => return @choose(peg, played)
+
+    // A slide on the held peg keeps hold. So does a drag that comes back, unless it carried an end.
+    (:slide, _, :held_peg) | (:drag, :peg, :held_peg) => {}
+
+    // Anything else lets go, which puts an end back.
+    else => @held = none
   }
 
-  // A drag that ends where it began was a clumsy tap, so the peg stays held. But an end that was
-  // carried off and brought back is put down.
-  is_carried = press.has_left_peg and played.lifted_at(peg) is not none
-  if press.is_drag and (@held is none or (@held == peg and not is_carried)) { return none }
-  @choose(peg, played)
+  none
+}
+
+fn Hand.holding(self, played: Board) -> Holding {
+  peg = @held else return :nothing
+  if played.lifted_at(peg) is none { :peg } else { :end }
+}
+
+fn Hand.landing(self, played: Board) -> Landing {
+  if @twig_under(played) is some(twig) { return :twig(twig) }
+  peg = @peg_under(played) else return :floor
+  if peg == @held { :held_peg } else { :other_peg(peg) }
 }
 
 // Takes hold of a peg, lets go of it again, or brings a twig to it from the one that's held.
