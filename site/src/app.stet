@@ -6,8 +6,8 @@ import ./panel/panel { Controls, Intro }
 import ./panel/picker { Picker }
 import ./play/chimes
 import ./play/commands
-import ./play/dialog_clicks
 import ./play/game
+import ./scene/dialog_guard
 import ./scene/stage { Stage }
 
 var is_picking = false
@@ -24,7 +24,7 @@ view Page() {
   <div
     class="page dark"
     on.keydown={press_key(event)}
-    on.pointerup={if @is_picking or @shows_help { dialog_clicks.remember(event) }}
+    on.pointerup={if @is_picking or @shows_help { dialog_guard.remember_click(event) }}
   >
     <TopBar/>
     <main>

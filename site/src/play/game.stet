@@ -93,7 +93,7 @@ task call_her_home {
 }
 
 pub fn press(pointer: Int, spot: Vector) { @player.press(pointer, spot) }
-pub fn forget_press() { @player.forget_press() }
+pub fn take_back_press() { @player.take_back_press() }
 pub fn point_at(spot: Vector) { @player.move_to(spot, @played) }
 pub fn point_away() { @player.leave() }
 pub fn let_go() { @player = Hand() }

@@ -42,7 +42,8 @@ pub fn Hand.press(edit self, pointer: Int, spot: Vector) {
   @spot = spot
 }
 
-pub fn Hand.forget_press(edit self) { @pressed = none }
+// Unlike letting go, this keeps what was held before the press.
+pub fn Hand.take_back_press(edit self) { @pressed = none }
 
 pub fn Hand.leave(edit self) { @spot = none }
 

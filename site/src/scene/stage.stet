@@ -1,11 +1,11 @@
 // The whole picture of a cellar. It's in layers, so that what moves doesn't repaint what doesn't.
 import ../drawing/svg
 import ../drawing/trail { Trail }
-import ../play/dialog_clicks
 import ../play/game
 import ../play/walk
 import ../rules/vector { Vector, beside }
 import ./creatures { Cricket, Crumb, Web }
+import ./dialog_guard { DialogGuard }
 import ./light { Light }
 import ./route { Route, ShutAway }
 import ./scenery { Floor, Grime, Home, Masonry }
@@ -26,30 +26,22 @@ fn spot_of(event: PointerEvent) -> Vector {
 }
 
 fn press(event: PointerEvent) {
-  if dialog_clicks.is_continued_by(event) { return }
   if event.button == 0 { game.press(event.id, spot_of(event)) } else { game.let_go() }
 }
 
-// A slow double click shows itself only after its press has begun. Nor may one take the focus.
-fn ignore_if_for_dialog(event: PointerEvent) {
-  if not dialog_clicks.is_continued_by(event) { return }
-  game.forget_press()
-  event.prevent_default()
-}
-
 pub view Stage() {
-  <div
+  <DialogGuard
     class="stage"
     tabindex="-1"
-    on.pointerdown={press(event)}
-    on.mousedown={ignore_if_for_dialog(event)}
+    on.press={press(value)}
+    on.take_back={game.take_back_press()}
     on.pointermove={game.point_at(spot_of(event))}
     on.pointerup={game.release(event.id, spot_of(event))}
     on.pointercancel={game.let_go()}
     on.pointerleave={game.point_away()}
   >
     <Layers/>
-  </div>
+  </DialogGuard>
 }
 
 view Layers() {
