@@ -1,5 +1,24 @@
 part of walls
 
+// At the end of `arriving`, her feeler meets none of these walls before it's pointing along
+// `ahead`.
+pub spec fn Walls.sweeps_to(self, arriving: Side, ahead: Side) -> Bool {
+  ahead.from == arriving.to and every side in @sides {
+    side.from != arriving.to or sweep(arriving, ahead) <= sweep(arriving, side)
+  }
+}
+
+// Her way can be found by trying the sides of a fuller set of walls in turn, until one is there.
+pub proof fn missing_walls_are_skipped(walls: Walls, fuller: Walls, arriving: Side, ahead: Side) {
+  require every side in walls.sides { fuller.sides.has(side) }
+  require walls.sides.has(arriving) and fuller.sides.has(ahead) and walls.sweeps_to(arriving, ahead)
+  claim if walls.sides.has(ahead) {
+    walls.next(arriving) == ahead
+  } else {
+    walls.sweeps_to(arriving, fuller.next(ahead.flipped()))
+  }
+}
+
 pub proof fn circuits_that_meet_are_one(walls: Walls, a: [Side], b: [Side], shared: Side) {
   require walls.is_circuit(a) and walls.is_circuit(b)
   claim if a.has(shared) and b.has(shared) {
