@@ -30,21 +30,19 @@ pub type Board {
   pub readonly walls: Walls,
   fixed: List<Side>,
 }
-  claim @twigs.size <= @cellar.twig_count()
-  claim every twig in @twigs { @cellar.has_peg(twig.from) and @cellar.has_peg(twig.to) }
-  claim every twig in @twigs { twig.length_squared() <= reach * reach }
-  claim every twig in @twigs {
-    every wall in @walls.sides { not twig.crosses(wall) }
-  }
+  // The twigs on the floor always meet every rule for twigs.
+  claim is_layout(@cellar, @twigs)
+  // No twig is one of the cellar's own walls. `is_layout` covers this, but the proofs about
+  // circuits are much slower if they have to work it out.
+  claim every twig in @twigs { not @fixed.has(twig) and not @fixed.has(twig.flipped()) }
   // She follows the cellar's own walls and the twigs, and nothing else.
+  claim every side: Side { @fixed.has(side) == @cellar.has_side(side) }
   claim every side: Side {
     @walls.sides.has(side) == (@fixed.has(side) or @twigs.has(side) or @twigs.has(side.flipped()))
   }
-  claim every twig in @twigs { not @fixed.has(twig) and not @fixed.has(twig.flipped()) }
-  claim every side: Side { @fixed.has(side) == @cellar.has_side(side) }
+  // Her home is on a wall, and no side has two crumbs.
   claim @fixed.has(@cellar.home)
   claim @cellar.crumbs.all_distinct(crumb => crumb)
-  claim is_layout(@cellar, @twigs)
 
 pub fn Board.new(take cellar: Cellar) -> Board {
   claim result.cellar == cellar and result.twigs.is_empty()

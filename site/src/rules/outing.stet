@@ -36,11 +36,11 @@ pub fn Outing.on(played: Board) -> Outing {
       and (every crumb in room.crumbs { result.collected.has(crumb) })
       and (not room.is_ordered or result.collected == room.crumbs))
 
+  // That's about what she walks and eats. The hints have to judge a route without walking it, so
+  // this says that the two always agree.
   claim (result.ending == :fed) == is_winning(played.route(), room)
 
-  route = played.route()
-  proof order_shows_in_what_is_collected(route, room.crumbs)
-  Outing.along(route, played.cellar)
+  Outing.along(played.route(), played.cellar)
 }
 
 pub spec fn is_winning(route: [Side], room: Cellar) -> Bool {
@@ -68,11 +68,9 @@ fn Outing.along(route: [Side], room: Cellar) -> Outing {
   claim every crumb in room.crumbs { result.collected.has(crumb) == result.walked.has(crumb) }
 
   // Nobody wins without earning it, and nobody who has earned it is refused.
-  claim (result.ending == :fed)
-    == ((every web in room.webs { not route.has(web) })
-      and (every crumb in room.crumbs { route.has(crumb) })
-      and (not room.is_ordered or never_early(route, room.crumbs)))
+  claim (result.ending == :fed) == is_winning(route, room)
 
+  proof order_shows_in_what_is_collected(route, room.crumbs)
   web_at = route.find_where(side => room.webs.has(side))
   walked = if web_at is some(at) { route[..at + 1] } else { route }
   ending: Ending = if web_at is not none {

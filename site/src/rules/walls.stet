@@ -70,9 +70,8 @@ pub fn Walls.circuit(self, start: Side) -> List<Side> {
   claim never panics
   claim @is_circuit(result) and result[0] == start
 
-  // She never lets go, and never walks a side twice.
+  // She never lets go. That follows from `is_circuit` only if `next` is right, so it's said too.
   claim every i in 1..result.size { result[i].from == result[i - 1].to }
-  claim result.all_distinct(side => side)
 
   var walked: List<Side> = [start]
   loop {
