@@ -49,7 +49,6 @@ proof fn numbers_rise_just_when_in_order(route: [Side], room: Cellar, numbers: [
   prove passed.all_distinct(side => side)
   if not every i in 1..numbers.size { numbers[i - 1] <= numbers[i] } { return }
   all = range_list(1, room.crumbs.size + 1)
-  prove every i in 0..room.crumbs.size { passed.has(room.crumbs[i]) and numbers.has(i + 1) }
   same_members_sorted(numbers, all, (a, b) => a < b)
 }
 

@@ -76,7 +76,6 @@ pub fn Walls.circuit(self, start: Side) -> List<Side> {
   var walked: List<Side> = [start]
   loop {
     invariant every i in 1..walked.size { walked[i] == @next(walked[i - 1]) }
-    invariant walked.all_distinct(side => side)
     decreases @sides.size - walked.size
 
     // The list never outgrows its room, so other proofs can rely on this call to return.
@@ -105,14 +104,11 @@ pub fn Walls.circuits(self) -> List<List<Side>> {
   claim share_no_side(result)
 
   var found = List<List<Side>>(), seen = Set<Side>()
-  for at, start in @sides {
+  for start in @sides {
     invariant every circuit in found { @is_circuit(circuit) }
     invariant every side: Side {
       seen.has(side) == any circuit in found { circuit.has(side) }
     }
-
-    invariant every side in @sides[..at] { seen.has(side) }
-    invariant share_no_side(found)
 
     if seen.has(start) { continue }
     circuit = @circuit(start)

@@ -142,10 +142,7 @@ proof fn sweeping_on(walked: Int, way: Int, eaten: Int, played: Board, puzzle: M
   claim goes_on_to(way, eaten, played, puzzle)
 
   route = played.route()
-  if way == puzzle.home {
-    walls.missing_walls_are_skipped(played.walls, played.walls, route[walked - 1], puzzle.room.home)
-    the_whole_route(route, eaten, puzzle.room)
-  }
+  if way == puzzle.home { the_whole_route(route, eaten, puzzle.room) }
 }
 
 proof fn trying_a_way(walked: Int, at: Int, eaten: Int, played: Board, puzzle: Maze) {

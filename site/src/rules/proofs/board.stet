@@ -59,7 +59,6 @@ proof fn rearranged_walls(laid: [Side], twigs: [Side]) {
   claim if has_no_wall_twice(laid) { has_no_wall_twice(twigs) }
 
   (these, those) = (twigs.map(twig => twig.as_wall()), laid.map(twig => twig.as_wall()))
-  prove every i in 0..twigs.size { those.has(these[i]) }
 
   // Reordering a list can't make two of its walls the same.
   permutation_distinct(these, those, wall => wall)

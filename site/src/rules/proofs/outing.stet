@@ -11,6 +11,8 @@ proof fn order_shows_in_what_is_collected(route: [Side], crumbs: [Side]) {
   if not every crumb in crumbs { route.has(crumb) } { return }
   (numbered, eaten) =
     (crumbs.map(side => place(route, side)), collected.map(side => place(route, side)))
+
+  // She eats them as she comes to them, so their places rise.
   prove every j in 0..eaten.size {
     every i in 0..j { eaten[i] < eaten[j] }
   }
