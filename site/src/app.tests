@@ -3,11 +3,22 @@ import ./playing {
   choose, detail, drawn_twigs, headline, label, lay, open_with, reopen_with, solved_cellars,
   walk_to_the_end,
 }
-import ./pointing { move_to, press_at, release, tap }
+import ./pointing { drag, move_to, press_at, release, tap }
 import ./rules/geometry { point, side }
 import ./sample_twigs { door_to_jar, second_answer, slat_to_jar, wall_to_jar }
 
 with test_tabs
+
+test "README.md's example wins cellar 1" {
+  set_time_limit(120s)
+  tab = open_tab("/?cellar=1")
+  expect headline(tab) == "Her route passes 3 of 4 crumbs."
+  drag(tab, (118, 22), (114, 52))
+  expect headline(tab) == "Her route passes all 4 crumbs."
+  tab.click("Let her walk")
+  wait(15s)
+  expect headline(tab) == "Home, with every crumb!"
+}
 
 test "she starts at her door, with her right feeler on the wall and the jar in the dark" {
   tab = open_tab("/")
