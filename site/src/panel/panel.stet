@@ -90,21 +90,23 @@ view Report() {
 }
 
 // Each press gives the main button a new job, so a run of quick clicks counts as one, however long
-// it is. A key's count is 0.
-fn press_main_button(event: PointerEvent) {
-  if event.click_count <= 1 { commands.run(commands.foremost) }
+// it is. A key's count is 0. Passing the whole event here, or to a tool, would make a click slower.
+fn press_main_button(click_count: Int) {
+  if click_count <= 1 { commands.run(commands.foremost) }
 }
 
 // A tool is meant to be pressed again and again, and the count goes on rising as it is. So only the
 // second click of a run is dropped, and only if it would be a Do it, which the first may just have
 // put in place of Hint.
-fn press_tool(command: Command, event: PointerEvent) {
-  if not (commands.is_do_it(command) and event.click_count == 2) { commands.run(command) }
+fn press_tool(command: Command, click_count: Int) {
+  if not (commands.is_do_it(command) and click_count == 2) { commands.run(command) }
 }
 
 // One button does each step in turn, so it keeps the focus.
 view MainButton() {
-  <button class="primary" on.click={press_main_button(event)}>{commands.foremost.label}</button>
+  <button class="primary" on.click={press_main_button(event.click_count)}>
+    {commands.foremost.label}
+  </button>
 }
 
 view Tools() {
@@ -120,7 +122,7 @@ view Tool(command: Command, children: view()) {
   <button
     class="ghost"
     disabled={not commands.is_available(command)}
-    on.click={press_tool(command, event)}
+    on.click={press_tool(command, event.click_count)}
   >
     children()
     if commands.is_do_it(command) { "Do it" } else { {command.label} }
